@@ -1,0 +1,15 @@
+# Notes
+
+## Open questions
+- **What is an action's lower bound?** Here it's the action's expected reward now, plus the discounted lower bound at each belief that it may lead to. So every action has one at every belief, even an action that the search never preferred.
+- **What is a tie?** Here it's two lower bounds that are exactly equal, as the policy reports them. There's no tolerance, since one would let a lower bound beat a higher one.
+- **What counts as a backup?** Here it's one update of both bounds at one belief. Working out the starting bounds, before any belief is explored, isn't counted, and has a limit of its own.
+- **Where is the gap measured?** Here it's at the starting belief.
+
+## Rules that must always hold
+1. The best value that any policy could earn is between the two bounds, apart from rounding.
+2. Following the policy earns at least the lower bound, on average.
+3. The policy picks the action with the highest lower bound, and a tie goes to the first one declared.
+4. An observation is reported as impossible exactly when the model rules it out, and then my belief is unchanged.
+5. The solver never makes more backups than I allowed.
+6. A model that makes no sense is refused, and I'm told where it's wrong.
