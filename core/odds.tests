@@ -1,0 +1,31 @@
+fn chances(odds: [(Char, F64)]) -> List<(Size, F64)> {
+  Declared.new(['a', 'b', 'c']).distribution(odds).map(chance => (chance.index, chance.probability))
+}
+
+test "outcomes are put in the declared order, without the impossible ones" {
+  expect chances([('c', 0.25), ('b', 0.0), ('a', 0.75)]) == [(0, 0.75), (2, 0.25)]
+}
+
+test "an outcome that's listed twice gets both chances" {
+  expect chances([('b', 0.25), ('a', 0.5), ('b', 0.25)]) == [(0, 0.5), (1, 0.5)]
+}
+
+test "rounded probabilities are scaled to add up to 1" {
+  thirds = chances([('a', 0.333333), ('b', 0.333333), ('c', 0.333333)])
+  expect thirds.size == 3 and thirds.all(((_, third)) => third.is_near(1.0 / 3.0, 1e-15))
+}
+
+fn refusal(odds: [(Char, F64)]) -> OddsError? {
+  _ = chances(odds) catch OddsError(e) { return e }
+  none
+}
+
+test "odds that aren't a distribution are refused" {
+  expect refusal([]) == :bad_total(0.0)
+  expect refusal([('a', 0.5), ('b', 0.25)]) == :bad_total(0.75)
+  expect refusal([('a', 1.0001)]) == :bad_total(1.0001)
+  expect refusal([('a', F64.infinity())]) == :bad_total(F64.infinity())
+  expect refusal([('a', 1.5), ('b', -0.5)]) == :bad_probability("b", -0.5)
+  expect refusal([('a', 1.0), ('b', F64.nan())]) is :bad_probability("b", _)
+  expect refusal([('a', 1.0), ('z', 0.0)]) == :undeclared("z")
+}
