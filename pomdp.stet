@@ -5,6 +5,7 @@ pub module
 
 import ./core/odds
 import ./model
+import ./updater
 
 pub type Model<State, Action, Observation> = model.Model<State, Action, Observation>
 pub type ModelError = model.ModelError
@@ -12,3 +13,6 @@ pub type Part = model.Part
 pub type Place = model.Place
 pub type Cell = model.Cell
 pub type OddsError = odds.OddsError
+
+pub type Updater<State, Action, Observation> = updater.Updater<State, Action, Observation>
+pub type UpdateError = updater.UpdateError

@@ -1,0 +1,27 @@
+// A positive number that never rounds to 0, however small it gets.
+
+// Stands for fraction * 2^exponent, where the fraction is at least 0.5 and below 1.
+pub type Weight { fraction: F64, exponent: Int }
+
+pub fn Weight.new(positive: F64) -> Weight { scaled(positive, 0) }
+
+pub fn Weight.times(self, other: Weight) -> Weight {
+  scaled(@fraction * other.fraction, @exponent + other.exponent)
+}
+
+pub fn Weight.over(self, other: Weight) -> Weight {
+  scaled(@fraction / other.fraction, @exponent - other.exponent)
+}
+
+pub fn Weight.plus(self, other: Weight) -> Weight {
+  top = max(@exponent, other.exponent)
+  scaled(@fraction.ldexp(@exponent - top) + other.fraction.ldexp(other.exponent - top), top)
+}
+
+// Returns the nearest float, which may be 0.
+pub fn Weight.float(self) -> F64 { @fraction.ldexp(@exponent) }
+
+fn scaled(positive: F64, exponent: Int) -> Weight {
+  (fraction, shift) = positive.frexp()
+  Weight { fraction, exponent: exponent + shift }
+}

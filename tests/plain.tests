@@ -1,0 +1,67 @@
+// Random small problems as full tables, and the textbook's formulas for them. Nothing here uses the
+// package's arithmetic.
+import pomdp { Model }
+import random { Rng }
+
+// Each table is indexed by the action, and then by the state.
+pub data Problem {
+  start: List<F64>,
+  transitions: List<List<List<F64>>>,
+  hints: List<List<List<F64>>>,
+  rewards: List<List<F64>>,
+  discount: F64,
+}
+
+// About a third of the outcomes are impossible.
+pub fn random_odds(edit rng: Rng, size: Size) -> List<F64> {
+  var weights = List.filled_by(size, _ => if rng.below(3) == 0 { 0.0 } else { rng.float() })
+  weights[rng.below(size)] += 0.5
+  total = weights.sum()
+  weights.map(weight => weight / total)
+}
+
+pub fn random_problem(edit rng: Rng, states: Size, discount: F64) -> Problem {
+  actions = rng.between(1, 3)
+  observations = rng.between(1, 3)
+  Problem {
+    start: random_odds(edit rng, states),
+    transitions: List.filled_by(actions, _ => random_table(edit rng, states, states)),
+    hints: List.filled_by(actions, _ => random_table(edit rng, states, observations)),
+    rewards: List.filled_by(actions, _ => List.filled_by(states, _ => 20.0 * rng.float() - 10.0)),
+    discount,
+  }
+}
+
+fn random_table(edit rng: Rng, rows: Size, columns: Size) -> List<List<F64>> {
+  List.filled_by(rows, _ => random_odds(edit rng, columns))
+}
+
+pub fn numbered(odds: [F64]) -> List<(Int, F64)> { List.filled_by(odds.size, i => (i, odds[i])) }
+
+pub fn Problem.observation_count(self) -> Size { @hints[0][0].size }
+
+pub fn Problem.model(self) -> Model<Int, Int, Int> {
+  Model.new(
+    states: List.filled_by(@start.size, i => i),
+    actions: List.filled_by(@rewards.size, i => i),
+    observations: List.filled_by(@observation_count(), i => i),
+    start: numbered(@start),
+    transition: (state, action) => numbered(@transitions[action][state]),
+    observation: (state, action) => numbered(@hints[action][state]),
+    reward: (state, action) => @rewards[action][state],
+    discount: @discount,
+  )
+}
+
+// Returns the observation's probability and the belief that it leads to, unless it's impossible.
+pub fn Problem.bayes(self, belief: [F64], action: Int, observation: Int) -> (F64, List<F64>)? {
+  var joint = List.filled(belief.size, 0.0)
+  for state, share in belief {
+    for next, step in @transitions[action][state] {
+      joint[next] += share * step * @hints[action][next][observation]
+    }
+  }
+
+  total = joint.sum()
+  if total == 0.0 { none } else { (total, joint.map(share => share / total)) }
+}

@@ -1,0 +1,32 @@
+// The classic example: a tiger is behind one of two doors, and listening gives a noisy hint.
+// Opening a door starts a new round.
+import pomdp { Model }
+
+pub type Side = left | right
+pub type Move = listen | open_left | open_right
+
+pub const even: List<(Side, F64)> = [(:left, 0.5), (:right, 0.5)]
+
+table reward(tiger: Side, move: Move) -> F64 {
+  _      | :listen     => -1.0
+  :left  | :open_left  => -100.0
+  :right | :open_right => -100.0
+  _      | _           => 10.0
+}
+
+pub fn model(accuracy: F64 = 0.85, discount: F64 = 0.95) -> Model<Side, Move, Side> {
+  Model.new(
+    states: Side.all,
+    actions: Move.all,
+    observations: Side.all,
+    start: even,
+    transition: (tiger, move) => if move == :listen { [(tiger, 1.0)] } else { even },
+    observation: (tiger, move) => if move == :listen {
+      [(tiger, accuracy), (if tiger == :left { :right } else { :left }, 1.0 - accuracy)]
+    } else {
+      even
+    },
+    reward: reward,
+    discount: discount,
+  )
+}

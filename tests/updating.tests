@@ -1,0 +1,82 @@
+import pomdp { Model, Updater }
+import random
+import ./plain
+import ./tiger
+
+test "two hints that agree make one side much likelier" {
+  var updater = Updater(tiger.model())
+  expect updater.belief() == tiger.even
+  updater.update(:listen, :left)
+  expect updater.probability(:left).is_near(0.85, 1e-15)
+  updater.update(:listen, :left)
+  expect updater.probability(:left).is_near(0.7225 / 0.745, 1e-15)
+  updater.update(:open_right, :left)
+  expect updater.belief() == tiger.even
+}
+
+test "an impossible observation is reported, and leaves the belief unchanged" {
+  var updater = Updater(tiger.model(accuracy: 1.0))
+  updater.update(:listen, :left)
+  expect updater.update(:listen, :right) fails :impossible_observation
+  expect updater.belief() == [(:left, 1.0)] and updater.probability(:right) == 0.0
+  expect updater.update(:listen, :left) succeeds
+}
+
+test "an action or an observation that wasn't declared is reported" {
+  var rng = random.new(1)
+  var updater = Updater(plain.random_problem(edit rng, 3, 0.9).model())
+  before = updater.belief()
+  expect updater.update(9, 0) fails :undeclared_action
+  expect updater.update(0, 9) fails :undeclared_observation
+  expect updater.belief() == before and updater.probability(9) == 0.0
+}
+
+test "the belief can be replaced, but only by a distribution" {
+  var updater = Updater(tiger.model())
+  updater.set_belief([(:right, 0.75), (:left, 0.25)])
+  expect updater.set_belief([(:left, 0.5)]) fails :bad_total(_)
+  expect updater.belief() == [(:left, 0.25), (:right, 0.75)]
+}
+
+test "thousands of hints are undone by as many for the other side" {
+  var updater = Updater(tiger.model())
+  for _ in 0..3000 { updater.update(:listen, :left) }
+  expect updater.probability(:right) == 0.0
+  for _ in 0..3000 { updater.update(:listen, :right) }
+  expect updater.probability(:right).is_near(0.5, 1e-9)
+}
+
+test "an observation that's less likely than the smallest float is still possible" {
+  model = Model<Bool, Char, Char>.new(
+    states: [false, true],
+    actions: ['a'],
+    observations: ['.', '!'],
+    start: [(false, 1.0), (true, 1e-300)],
+    transition: (is_cracked, _) => [(is_cracked, 1.0)],
+    observation: (is_cracked, _) => [('.', 1.0), ('!', if is_cracked { 1e-300 } else { 0.0 })],
+    reward: (_, _) => 0.0,
+    discount: 0.5,
+  )
+
+  var updater = Updater(model)
+  updater.update('a', '!')
+  expect updater.belief() == [(true, 1.0)]
+}
+
+test "the updater agrees with Bayes' rule on full tables" (seed: u32) {
+  var rng = random.new(seed)
+  problem = plain.random_problem(edit rng, rng.between(1, 5), 0.9)
+  var updater = Updater(problem.model()), belief = problem.start
+  for _ in 0..20 {
+    action = rng.below(problem.rewards.size)
+    observation = rng.below(problem.observation_count())
+    if problem.bayes(belief, action, observation) is some((_, next)) {
+      updater.update(action, observation)
+      belief = next
+    } else {
+      expect updater.update(action, observation) fails :impossible_observation
+    }
+
+    for state, share in belief { expect updater.probability(state).is_near(share, 1e-12) }
+  }
+}

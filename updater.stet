@@ -1,0 +1,57 @@
+// Keeps the user's belief up to date as they act and observe.
+
+import ./core/belief { Belief }
+import ./core/odds { OddsError }
+import ./model { Model }
+
+pub type UpdateError = impossible_observation | undeclared_action | undeclared_observation
+
+pub UpdateError is Shown {
+  fn text(self) -> Text {
+    match self {
+      :impossible_observation => "the model says that this observation is impossible here"
+      :undeclared_action => "the model doesn't have this action"
+      :undeclared_observation => "the model doesn't have this observation"
+    }
+  }
+}
+
+// Holds one belief. To follow several machines with one policy, give each its own copy.
+pub type Updater<State: Key + Copy + Owned + Shown, Action: Key + Copy + Owned + Shown, Observation: Key + Copy + Owned + Shown> {
+  model: Model<State, Action, Observation>,
+  current: Belief,
+}
+
+// Begins at the model's starting belief.
+pub fn Updater.new(
+  take model: Model<State, Action, Observation>,
+) -> Updater<State, Action, Observation> {
+  Updater { current: Belief(model.dynamics.start), model }
+}
+
+// Returns the odds of each state that's still possible, in the order they were declared.
+pub fn Updater.belief(self) -> List<(State, F64)> {
+  @current.shares
+    .map((state, share) => (state, share.float()))
+    .sorted_by(((state, _)) => state)
+    .map(((state, probability)) => (@model.states.items[state], probability))
+}
+
+// Returns 0 for a state that wasn't declared.
+pub fn Updater.probability(self, state: State) -> F64 {
+  position = @model.states.position(state) else return 0.0
+  share = @current.shares.get(position) else return 0.0
+  share.float()
+}
+
+// Takes in an action and what was observed after it. A failure leaves the belief unchanged.
+pub fn Updater.update(edit self, action: Action, observation: Observation) fails UpdateError {
+  taken = @model.actions.position(action) else fail :undeclared_action
+  seen = @model.observations.position(observation) else fail :undeclared_observation
+  @current = @current.after(@model.dynamics.actions[taken], seen) else fail :impossible_observation
+}
+
+// Replaces the belief, as after a restart or news from outside the model.
+pub fn Updater.set_belief(edit self, belief: [(State, F64)]) fails OddsError {
+  @current = Belief(@model.states.distribution(belief))
+}
