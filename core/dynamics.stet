@@ -1,6 +1,7 @@
 // A checked model, in which states, actions and observations are known by their positions.
 
-import ./odds { Distribution }
+import math
+import ./odds { Chance, Distribution, mean }
 
 // What one action does. Each list has an item for every state.
 pub data Effects {
@@ -18,4 +19,75 @@ pub data Dynamics {
   actions: List<Effects>,
   discount: F64,
   start: Distribution,
+}
+
+// One observation that may follow an action, and the belief that it leads to.
+pub data Branch { observation: Size, probability: F64, belief: Distribution }
+
+// What taking an action at some belief earns at once, and all that may follow.
+pub data Prospect { reward: F64, discount: F64, branches: List<Branch> }
+
+// Returns a prospect for each action.
+pub fn Dynamics.prospects(self, belief: Distribution) -> List<Prospect> {
+  @actions.map(action => Prospect {
+    reward: expected_reward(action, belief),
+    discount: @discount,
+    branches: @branches(action, belief),
+  })
+}
+
+// The sum is exact, so that actions which mirror each other tie, whatever the order of the states.
+fn expected_reward(action: Effects, belief: Distribution) -> F64 {
+  var total = math.ExactSum.new()
+  for state in belief {
+    total.add_product(state.probability, action.rewards[state.index])
+  }
+
+  total.value()
+}
+
+fn Dynamics.branches(self, action: Effects, belief: Distribution) -> List<Branch> {
+  var predicted = List.filled(@state_count, 0.0)
+  for state in belief {
+    for next in action.transitions[state.index] {
+      predicted[next.index] += state.probability * next.probability
+    }
+  }
+
+  var branches = List.filled_by(@observation_count, observation => Branch {
+    observation,
+    probability: 0.0,
+    belief: [],
+  })
+
+  for state, share in predicted {
+    if share == 0.0 { continue }
+    for hint in action.hints[state] {
+      // A path that rounds to 0 is dropped, since it's too unlikely to change a value.
+      probability = share * hint.probability
+      if probability == 0.0 { continue }
+      branches[hint.index].probability += probability
+      branches[hint.index].belief.push(Chance { index: state, probability })
+    }
+  }
+
+  branches.retain(branch => branch.probability > 0.0)
+  for edit branch in branches {
+    for edit state in branch.belief { state.probability /= branch.probability }
+  }
+
+  branches
+}
+
+// Returns the action's value, given the value of each belief that may follow. If those are lower
+// bounds then so is the result, and likewise for upper bounds.
+pub fn Prospect.value(self, value_at: fn(Distribution) -> F64) -> F64 {
+  @reward + @discount * @branches.sum(branch => branch.probability * value_at(branch.belief))
+}
+
+// Returns the action's value in each state, given the value of each state that may follow.
+pub fn Effects.values(self, discount: F64, next_values: [F64]) -> List<F64> {
+  List.filled_by(@rewards.size, state => {
+    @rewards[state] + discount * mean(@transitions[state], next_values)
+  })
 }

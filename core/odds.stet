@@ -11,6 +11,11 @@ pub data Chance { index: Size, probability: F64 }
 // Has only the outcomes that are possible, each of them once, in the order they were declared.
 pub type Distribution = List<Chance>
 
+// Returns the expected value, given a value for each position.
+pub fn mean(odds: Distribution, values: [F64]) -> F64 {
+  odds.sum(chance => chance.probability * values[chance.index])
+}
+
 pub type OddsError = undeclared(Text) | bad_probability(Text, F64) | bad_total(F64)
 
 pub OddsError is Shown {
