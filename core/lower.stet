@@ -1,0 +1,60 @@
+// A value that can certainly be earned from each belief. Each plane is what some plan earns.
+
+import ./dynamics { Dynamics, Effects, Prospect }
+import ./envelope { Envelope }
+import ./odds { Distribution, mean }
+import ./ranking { first_highest }
+import ./sweeps { Effort, bracket }
+
+pub type LowerBound { plans: Envelope }
+
+// The first plans each repeat one action forever.
+pub fn LowerBound.new(dynamics: Dynamics, effort: Effort) -> LowerBound {
+  planes = dynamics.actions.map(action => {
+    bracket(dynamics.state_count, dynamics.discount, effort, values => {
+      action.values(dynamics.discount, values)
+    }).low
+  })
+
+  LowerBound { plans: Envelope(planes) }
+}
+
+pub fn LowerBound.at(self, belief: Distribution) -> F64 { @plans.height(belief) }
+
+// Returns a lower bound for each action.
+pub fn LowerBound.of_actions(self, prospects: [Prospect]) -> List<F64> {
+  prospects.map(prospect => prospect.value(next => @at(next)))
+}
+
+// Adds the best plan that takes one action and then follows a known plan, if that raises the bound
+// at this belief. Returns whether it did.
+pub fn LowerBound.improve(
+  edit self,
+  dynamics: Dynamics,
+  belief: Distribution,
+  prospects: [Prospect],
+) -> Bool {
+  best = first_highest(@of_actions(prospects))
+
+  // From other beliefs, the plan may meet an observation that's impossible from this one. Any plan
+  // can follow that, so it gets the one that's best here.
+  var sequels = List.filled(dynamics.observation_count, @plans.highest_plane(belief))
+  for branch in prospects[best].branches {
+    sequels[branch.observation] = @plans.highest_plane(branch.belief)
+  }
+
+  plane = @plan_values(dynamics.actions[best], dynamics.discount, sequels)
+  is_better = mean(belief, plane) > @at(belief)
+  if is_better { @plans.add(plane) }
+  is_better
+}
+
+// Returns what's earned from each state by taking the action, and then following the plan that
+// `sequels` has for the observation.
+fn LowerBound.plan_values(self, action: Effects, discount: F64, sequels: [Size]) -> List<F64> {
+  on_arrival = List.filled_by(action.hints.size, state => {
+    action.hints[state].sum(hint => hint.probability * @plans.value(sequels[hint.index], state))
+  })
+
+  action.values(discount, on_arrival)
+}
