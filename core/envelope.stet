@@ -2,7 +2,7 @@
 // and its height at a belief is their mean. The literature calls a plane an alpha vector.
 
 import ./odds { Distribution }
-import ./ranking { first_highest }
+import ./ranking { first_highest, highest }
 
 // There's a list for each state, with its value in every plane. That way a belief is scored against
 // all the planes in one vector loop, which skips the states that it rules out.
@@ -20,10 +20,7 @@ pub fn Envelope.size(self) -> Size { @by_state[0].size }
 
 pub fn Envelope.value(self, plane: Size, state: Size) -> F64 { @by_state[state][plane] }
 
-pub fn Envelope.height(self, belief: Distribution) -> F64 {
-  heights = @heights(belief)
-  heights[first_highest(heights)]
-}
+pub fn Envelope.height(self, belief: Distribution) -> F64 { highest(@heights(belief)) }
 
 // The position holds only until the next plane is added.
 pub fn Envelope.highest_plane(self, belief: Distribution) -> Size {

@@ -4,13 +4,15 @@
 pub fn first_highest(values: [F64]) -> Size {
   require not values.is_empty()
 
-  var best = 0, highest = values[0]
+  var best = 0, top = values[0]
   for position, value in values {
-    if value > highest { (best, highest) = (position, value) }
+    if value > top { (best, top) = (position, value) }
   }
 
   best
 }
+
+pub fn highest(values: [F64]) -> F64 { values[first_highest(values)] }
 
 test first_highest {
   [-1.0]               => 0

@@ -1,0 +1,139 @@
+// A value that no policy can beat from each belief.
+//
+// The best value is convex in the belief, since knowing more never hurts. So a bound at some
+// beliefs gives a bound at every mix of them. This mixes one explored point at a time with the
+// corners, where the state is certain, which is known as the sawtooth bound.
+
+import ./dynamics { Dynamics, Prospect }
+import ./envelope { Envelope }
+import ./odds { Distribution, mean }
+import ./ranking { highest }
+import ./sweeps { Effort, bracket }
+
+// `dip` is how far the value is below the plane through the corners.
+data Point { belief: Distribution, value: F64, dip: F64 }
+
+pub type UpperBound {
+  // The bound before any belief was explored.
+  ceiling: Envelope,
+  corners: List<F64>,
+  // A point is filed under its first state, since it's no use to a belief which rules that out.
+  points: List<List<Point>>,
+}
+
+pub fn UpperBound.new(dynamics: Dynamics, effort: Effort) -> UpperBound {
+  actions = dynamics.actions.size
+  by_state = bracket(dynamics.state_count * actions, dynamics.discount, effort, values => {
+    informed_step(dynamics, values)
+  }).high
+
+  UpperBound {
+    ceiling: Envelope(List.filled_by(actions, action => {
+      List.filled_by(dynamics.state_count, state => by_state[state * actions + action])
+    })),
+    corners: by_state.chunks(actions).map(values => highest(values)),
+    points: List.filled(dynamics.state_count, List<Point>()),
+  }
+}
+
+// One Bellman step for someone who's also told each state a step late, and so does at least as
+// well. This is known as the fast informed bound. `values` has a row of actions for each state.
+fn informed_step(dynamics: Dynamics, values: [F64]) -> List<F64> {
+  actions = dynamics.actions.size
+  var stepped = List<F64>(), observed = List<Size>()
+  var by_observation = List.filled(dynamics.observation_count, List<F64>())
+  for state in 0..dynamics.state_count {
+    for action in dynamics.actions {
+      for next in action.transitions[state] {
+        row = values[next.index * actions..][..actions]
+        for hint in action.hints[next.index] {
+          edit sums = by_observation[hint.index]
+          if sums.is_empty() {
+            sums.grow_to(actions, 0.0)
+            observed.push(hint.index)
+          }
+
+          for i, value in row { sums[i] += next.probability * hint.probability * value }
+        }
+      }
+
+      later = observed.sum(observation => highest(by_observation[observation]))
+      stepped.push(action.rewards[state] + dynamics.discount * later)
+      for observation in observed { by_observation[observation].clear() }
+      observed.clear()
+    }
+  }
+
+  stepped
+}
+
+pub fn UpperBound.at(self, belief: Distribution) -> F64 {
+  shares = @shares_by_state(belief)
+  var deepest = 0.0
+  for state in belief {
+    for point in @points[state.index] { deepest = point.deepen(deepest, shares) }
+  }
+
+  min(mean(belief, @corners) - deepest, @ceiling.height(belief))
+}
+
+fn UpperBound.shares_by_state(self, belief: Distribution) -> List<F64> {
+  var shares = List.filled(@corners.size, 0.0)
+  for state in belief { shares[state.index] = state.probability }
+  shares
+}
+
+// Returns the dip that this point gives a belief, or `deepest` if that's more. The belief gets the
+// same part of the dip as the largest part of it that's a copy of the point's belief.
+fn Point.deepen(self, deepest: F64, shares: [F64]) -> F64 {
+  var part = 1.0
+  for state in @belief {
+    if part * @dip <= deepest { return deepest }
+    part = min(part, shares[state.index] / state.probability)
+  }
+
+  max(part * @dip, deepest)
+}
+
+// Returns an upper bound for each action.
+pub fn UpperBound.of_actions(self, prospects: [Prospect]) -> List<F64> {
+  prospects.map(prospect => prospect.value(next => @at(next)))
+}
+
+// Records the best action's bound at this belief, if that lowers the bound. Returns whether it did.
+pub fn UpperBound.improve(edit self, belief: Distribution, prospects: [Prospect]) -> Bool {
+  value = highest(@of_actions(prospects))
+  before = @at(belief)
+  if value >= before { return false }
+  if belief is [certain] { @lower_corner(certain.index, value) } else { @add_point(belief, value) }
+
+  // A gain that's small enough is lost when the dip is rounded.
+  @at(belief) < before
+}
+
+fn UpperBound.lower_corner(edit self, state: Size, value: F64) {
+  @corners[state] = value
+  for edit points in @points {
+    for edit point in points { point.dip = mean(point.belief, @corners) - point.value }
+    points.retain(point => point.dip > 0.0)
+  }
+}
+
+// An older point is dropped if the new one gives its belief as deep a dip, since that's then true
+// at every belief.
+fn UpperBound.add_point(edit self, belief: Distribution, value: F64) {
+  added = Point { belief, value, dip: mean(belief, @corners) - value }
+  first = belief[0].index
+  var shares = List.filled(@corners.size, 0.0)
+  for edit points in @points[..first + 1] {
+    points.retain(older => {
+      if older.dip > added.dip { return true }
+      for state in older.belief { shares[state.index] = state.probability }
+      is_needed = added.deepen(0.0, shares) < older.dip
+      for state in older.belief { shares[state.index] = 0.0 }
+      is_needed
+    })
+  }
+
+  @points[first].push(added)
+}
