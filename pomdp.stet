@@ -4,7 +4,10 @@
 pub module
 
 import ./core/odds
+import ./core/search
+import ./core/sweeps
 import ./model
+import ./policy { uncrossed }
 import ./updater
 
 pub type Model<State, Action, Observation> = model.Model<State, Action, Observation>
@@ -16,3 +19,51 @@ pub type OddsError = odds.OddsError
 
 pub type Updater<State, Action, Observation> = updater.Updater<State, Action, Observation>
 pub type UpdateError = updater.UpdateError
+
+pub type Policy<State, Action, Observation> = policy.Policy<State, Action, Observation>
+pub type ActionBounds<Action> = policy.ActionBounds<Action>
+
+pub type Gap = search.Gap
+pub type SweepLimit = sweeps.SweepLimit
+pub type StopReason = search.StopReason
+
+pub data Solution<State: Key + Copy + Owned + Shown, Action: Key + Copy + Owned + Shown, Observation: Key + Copy + Owned + Shown> {
+  policy: Policy<State, Action, Observation>,
+  // This is at the starting belief.
+  updater: Updater<State, Action, Observation>,
+  // From the starting belief, the policy earns at least `lower` on average, and no policy earns
+  // more than `upper`.
+  lower: F64,
+  upper: F64,
+  // `upper` minus `lower`, which is the most that a better policy could gain.
+  gap: F64,
+  backups: Size,
+  stop_reason: StopReason,
+}
+
+// Tightens the bounds until the gap at the starting belief is at most `target_gap`, or until it has
+// made `max_backups` backups. A backup updates both bounds at one belief.
+//
+// Each starting bound comes from at most `max_sweeps` passes over the model, which aren't backups.
+// With fewer passes the bounds are still right, but may start further apart.
+pub fn solve<State: Key + Copy + Owned + Shown, Action: Key + Copy + Owned + Shown, Observation: Key + Copy + Owned + Shown>(
+  model: Model<State, Action, Observation>,
+  max_backups: Size,
+  target_gap: Gap = 0.001,
+  max_sweeps: SweepLimit = 1000,
+) -> Solution<State, Action, Observation> {
+  search.Outcome { bounds, backups, stop_reason } =
+    search.run(model.dynamics.value, max_backups, target_gap, max_sweeps)
+
+  lower = bounds.lower.at(model.dynamics.start)
+  upper = uncrossed(bounds.upper.at(model.dynamics.start), lower)
+  Solution {
+    policy: Policy { model, bounds: Frozen.of(bounds) },
+    updater: Updater.new(model),
+    lower,
+    upper,
+    gap: upper - lower,
+    backups,
+    stop_reason,
+  }
+}

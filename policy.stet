@@ -1,0 +1,37 @@
+// Chooses an action for a belief, from the bounds that the search left.
+
+import ./core/odds { OddsError }
+import ./core/ranking { first_highest }
+import ./core/search { Bounds }
+import ./model { Model }
+
+// The best value of taking this action now is between the two bounds.
+pub data ActionBounds<Action: Owned> { action: Action, lower: F64, upper: F64 }
+
+// Works at any belief, but its bounds are tightest at those that the search explored.
+pub type Policy<State: Key + Copy + Owned + Shown, Action: Key + Copy + Owned + Shown, Observation: Key + Copy + Owned + Shown> {
+  internal model: Model<State, Action, Observation>,
+  internal bounds: Frozen<Bounds>,
+}
+
+// Returns the action with the highest lower bound. A tie goes to the first one declared.
+pub fn Policy.action(self, belief: [(State, F64)]) -> Action fails OddsError {
+  prospects = @model.dynamics.prospects(@model.states.distribution(belief))
+  @model.actions.items[first_highest(@bounds.lower.of_actions(prospects))]
+}
+
+// Returns the bounds for every action, in the order they were declared.
+pub fn Policy.action_bounds(self, belief: [(State, F64)]) -> List<ActionBounds<Action>>
+    fails OddsError {
+  prospects = @model.dynamics.prospects(@model.states.distribution(belief))
+  lowers = @bounds.lower.of_actions(prospects)
+  uppers = @bounds.upper.of_actions(prospects)
+  List.filled_by(lowers.size, i => ActionBounds {
+    action: @model.actions.items[i],
+    lower: lowers[i],
+    upper: uncrossed(uppers[i], lowers[i]),
+  })
+}
+
+// Bounds that have met can cross by a rounding error, and the gap is then 0.
+internal fn uncrossed(upper: F64, lower: F64) -> F64 { max(upper, lower) }

@@ -1,0 +1,76 @@
+import pomdp { Model }
+import ./tiger
+
+test "the tiger policy listens until one side is two hints ahead" {
+  solution = pomdp.solve(tiger.model(), max_backups: 100_000)
+  expect solution.stop_reason == :reached_target and solution.gap <= 0.001
+  expect solution.lower.is_near(19.3714, 0.0011) and solution.gap == solution.upper - solution.lower
+
+  var updater = solution.updater
+  for heard in [tiger.Side.left, :right, :left, :left] {
+    expect solution.policy.action(updater.belief()) == :listen
+    updater.update(:listen, heard)
+  }
+
+  expect solution.policy.action(updater.belief()) == :open_right
+}
+
+test "listening isn't worth its price when only this step counts and the odds are good" {
+  policy = pomdp.solve(tiger.model(discount: 0.0), max_backups: 10).policy
+  expect policy.action([(:left, 0.89), (:right, 0.11)]) == :listen
+  expect policy.action([(:left, 0.91), (:right, 0.09)]) == :open_right
+}
+
+test "the policy refuses a belief that isn't a distribution" {
+  policy = pomdp.solve(tiger.model(), max_backups: 0).policy
+  expect policy.action([]) fails :bad_total(_)
+  expect policy.action_bounds([(:left, 2.0), (:right, -1.0)]) fails :bad_probability("right", _)
+}
+
+// A prize is behind one of three doors, and is hidden again after each guess. Nothing is learned.
+fn guessing(doors: [Int], prize: F64, discount: F64) -> Model<Int, Int, Bool> {
+  thirds: List<(Int, F64)> = [(0, 1.0 / 3.0), (1, 1.0 / 3.0), (2, 1.0 / 3.0)]
+  Model.new(
+    states: [0, 1, 2],
+    actions: doors,
+    observations: [false],
+    start: thirds,
+    transition: (_, _) => thirds,
+    observation: (_, _) => [(false, 1.0)],
+    reward: (hidden, guess) => if hidden == guess { prize } else { -0.1 },
+    discount: discount,
+  )
+}
+
+test "a tie goes to the first action declared, though the sums are in different orders" {
+  doors = each([0, 1, 2], [1, 2, 0], [2, 0, 1], [2, 1, 0])
+  model = guessing(doors, prize: each(0.2, 0.7, 1.0, 10.0), discount: each(0.0, 0.9))
+  solution = pomdp.solve(model, max_backups: each(0, 20))
+  expect solution.policy.action(solution.updater.belief()) == doors[0]
+}
+
+test "a tie for the lead goes to the first of the leaders" {
+  policy = pomdp.solve(guessing([0, 2, 1], prize: 1.0, discount: 0.9), max_backups: 20).policy
+  expect policy.action([(0, 0.2), (1, 0.4), (2, 0.4)]) == 2
+  expect policy.action([(0, 0.2), (1, 0.4 + 1e-12), (2, 0.4)]) == 1
+}
+
+test "the lower bound decides, even where another action's upper bound is higher" {
+  policy = pomdp.solve(tiger.model(), max_backups: 0).policy
+  belief = [(tiger.Side.left, 0.91), (:right, 0.09)]
+  [listen, _, open] = policy.action_bounds(belief) else panic("there are three actions")
+  expect open.lower > listen.lower and open.upper < listen.upper
+  expect policy.action(belief) == :open_right
+}
+
+test "a discount that's nearly 1 still stops at the budget" {
+  solution = pomdp.solve(tiger.model(discount: 1.0 - each(1e-9, 1e-16)), max_backups: 50)
+  expect solution.backups == 50 and solution.stop_reason == :out_of_budget
+  expect solution.gap.is_finite() and solution.lower < 0.0 < solution.upper
+}
+
+test "the largest rewards that are accepted don't overflow" {
+  prize = each(-4.9e299, 4.9e299)
+  solution = pomdp.solve(guessing([0, 1, 2], prize, discount: 0.5), max_backups: 50)
+  for bound in [solution.lower, solution.upper] { expect (bound / prize).is_near(2.0 / 3.0, 1e-12) }
+}
