@@ -65,3 +65,39 @@ pub fn Problem.bayes(self, belief: [F64], action: Int, observation: Int) -> (F64
   total = joint.sum()
   if total == 0.0 { none } else { (total, joint.map(share => share / total)) }
 }
+
+pub data Range { low: F64, high: F64 }
+
+// Says what's earned from a belief by the best of the actions that `allowed` gives at each step. It
+// tries every history of `depth` steps, and takes the worst and the best reward for the rest.
+pub fn Problem.earnings(
+  self,
+  belief: [F64],
+  depth: Size,
+  allowed: fn([F64]) -> List<Int>,
+) -> Range {
+  rewards = @rewards.flat_map(row => row)
+  tail = @discount.powi(depth) / (1.0 - @discount)
+  head = @earned_within(belief, depth, allowed)
+  Range {
+    low: head + tail * (rewards.min() else 0.0),
+    high: head + tail * (rewards.max() else 0.0),
+  }
+}
+
+fn Problem.earned_within(self, belief: [F64], depth: Size, allowed: fn([F64]) -> List<Int>) -> F64 {
+  if depth == 0 { return 0.0 }
+  var best = -F64.infinity()
+  for action in allowed(belief) {
+    var total = 0.0
+    for state, share in belief { total += share * @rewards[action][state] }
+    for observation in 0..@observation_count() {
+      (chance, next) = @bayes(belief, action, observation) else continue
+      total += @discount * chance * @earned_within(next, depth - 1, allowed)
+    }
+
+    best = max(best, total)
+  }
+
+  best
+}

@@ -1,0 +1,67 @@
+// Compares the solver with slow, plain solvers on random problems.
+import pomdp
+import random
+import ./plain
+import ./two_states
+
+const rounding = 1e-9
+
+type Budget = Int where 0 <= it <= 60
+type Sweeps = Int where 1 <= it <= 20
+
+test "the best value is between the bounds" (seed: u32, max_backups: Budget, max_sweeps: Sweeps) {
+  var rng = random.new(seed)
+  problem = plain.random_problem(edit rng, rng.between(1, 5), 0.3 * rng.float())
+  solution = pomdp.solve(problem.model(), max_backups, target_gap: 0.0, max_sweeps: max_sweeps)
+  best = problem.earnings(problem.start, 5, _ => List.filled_by(problem.rewards.size, i => i))
+  expect solution.lower <= best.high + rounding and solution.upper >= best.low - rounding
+  expect solution.backups <= max_backups and solution.gap >= 0.0
+}
+
+test "with two states and a long horizon, the bounds close on the best value" (seed: u32) {
+  var rng = random.new(seed)
+  problem = plain.random_problem(edit rng, 2, 0.5 + 0.4 * rng.float())
+  best = two_states.best_value(problem)
+  expect best.high - best.low < 0.05
+  for max_backups in [0, 5, 50, 100_000] {
+    solution = pomdp.solve(problem.model(), max_backups, max_sweeps: rng.between(1, 100))
+    expect solution.lower <= best.high + rounding and solution.upper >= best.low - rounding
+    expect (solution.stop_reason == :reached_target) == (solution.gap <= 0.001)
+    expect solution.gap <= 0.001 or solution.backups == max_backups < 100_000
+  }
+}
+
+test "following the policy earns the lower bound" (seed: u32, max_backups: Budget) {
+  var rng = random.new(seed)
+  problem = plain.random_problem(edit rng, rng.between(1, 5), 0.4 * rng.float())
+  solution = pomdp.solve(problem.model(), max_backups)
+  earned = problem.earnings(problem.start, 7, belief => {
+    [solution.policy.action(plain.numbered(belief)) catch e { panic("{e}") }]
+  })
+
+  expect earned.high >= solution.lower - rounding and earned.low <= solution.upper + rounding
+}
+
+// If this holds at every belief, the policy earns its lower bound over any horizon.
+test "each step keeps the policy's promise" (seed: u32, max_backups: Budget, max_sweeps: Sweeps) {
+  var rng = random.new(seed)
+  problem = plain.random_problem(edit rng, rng.between(2, 6), 0.99 * rng.float())
+  policy = pomdp.solve(problem.model(), max_backups, max_sweeps: max_sweeps).policy
+  for _ in 0..10 {
+    belief = plain.random_odds(edit rng, problem.start.size)
+    action = policy.action(plain.numbered(belief))
+    bounds = policy.action_bounds(plain.numbered(belief))
+    expect bounds.all(other => other.lower <= bounds[action].lower)
+    expect bounds[..action].all(earlier => earlier.lower < bounds[action].lower)
+
+    var delivered = 0.0
+    for state, share in belief { delivered += share * problem.rewards[action][state] }
+    for observation in 0..problem.observation_count() {
+      (chance, next) = problem.bayes(belief, action, observation) else continue
+      promises = policy.action_bounds(plain.numbered(next)).map(each => each.lower)
+      delivered += problem.discount * chance * (promises.max() else panic("there's an action"))
+    }
+
+    expect delivered >= bounds[action].lower - rounding
+  }
+}
