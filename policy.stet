@@ -1,7 +1,8 @@
 // Chooses an action for a belief, from the bounds that the search left.
 
+import ./core/dynamics { Prospect }
 import ./core/odds { OddsError }
-import ./core/ranking { first_highest }
+import ./core/ranking { first_highest, is_first_highest }
 import ./core/search { Bounds }
 import ./model { Model }
 
@@ -16,21 +17,40 @@ pub type Policy<State: Key + Copy + Owned + Shown, Action: Key + Copy + Owned + 
 
 // Returns the action with the highest lower bound. A tie goes to the first one declared.
 pub fn Policy.action(self, belief: [(State, F64)]) -> Action fails OddsError {
-  prospects = @model.dynamics.prospects(@model.states.distribution(belief))
-  @model.actions.items[first_highest(@bounds.lower.of_actions(prospects))]
+  claim if succeeds {
+    any position, action in @model.actions.items {
+      identical(action, result) and is_first_highest(@lower_bounds(belief), position)
+    }
+  }
+
+  @model.actions.items[first_highest(@lower_bounds(belief))]
 }
 
 // Returns the bounds for every action, in the order they were declared.
 pub fn Policy.action_bounds(self, belief: [(State, F64)]) -> List<ActionBounds<Action>>
     fails OddsError {
-  prospects = @model.dynamics.prospects(@model.states.distribution(belief))
-  lowers = @bounds.lower.of_actions(prospects)
-  uppers = @bounds.upper.of_actions(prospects)
+  claim if succeeds {
+    result.size == @lower_bounds(belief).size and every position, bounds in result {
+      identical(bounds.lower, @lower_bounds(belief)[position])
+        and identical(some(bounds.action), @model.actions.items.get(position))
+    }
+  }
+
+  lowers = @lower_bounds(belief)
+  uppers = @bounds.upper.of_actions(@prospects(belief))
   List.filled_by(lowers.size, i => ActionBounds {
     action: @model.actions.items[i],
     lower: lowers[i],
     upper: uncrossed(uppers[i], lowers[i]),
   })
+}
+
+fn Policy.lower_bounds(self, belief: [(State, F64)]) -> List<F64> {
+  @bounds.lower.of_actions(@prospects(belief))
+}
+
+fn Policy.prospects(self, belief: [(State, F64)]) -> List<Prospect> {
+  @model.dynamics.prospects(@model.states.distribution(belief))
 }
 
 // Bounds that have met can cross by a rounding error, and the gap is then 0.

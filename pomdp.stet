@@ -52,6 +52,10 @@ pub fn solve<State: Key + Copy + Owned + Shown, Action: Key + Copy + Owned + Sho
   target_gap: Gap = 0.001,
   max_sweeps: SweepLimit = 1000,
 ) -> Solution<State, Action, Observation> {
+  claim search.run.calls.size == 1
+  claim before search.run(_, budget, _, _) { budget == max_backups }
+  claim result.backups <= max_backups
+
   search.Outcome { bounds, backups, stop_reason } =
     search.run(model.dynamics.value, max_backups, target_gap, max_sweeps)
 

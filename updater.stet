@@ -46,6 +46,13 @@ pub fn Updater.probability(self, state: State) -> F64 {
 
 // Takes in an action and what was observed after it. A failure leaves the belief unchanged.
 pub fn Updater.update(edit self, action: Action, observation: Observation) fails UpdateError {
+  claim if fails { identical(self, old self) }
+  claim fails :impossible_observation == (old self).rules_out(action, observation)
+  claim fails :undeclared_action == ((old self).model.actions.position(action) is none)
+  claim if fails :undeclared_observation {
+    (old self).model.observations.position(observation) is none
+  }
+
   taken = @model.actions.position(action) else fail :undeclared_action
   seen = @model.observations.position(observation) else fail :undeclared_observation
   @current = @current.after(@model.dynamics.actions[taken], seen) else fail :impossible_observation
@@ -54,4 +61,12 @@ pub fn Updater.update(edit self, action: Action, observation: Observation) fails
 // Replaces the belief, as after a restart or news from outside the model.
 pub fn Updater.set_belief(edit self, belief: [(State, F64)]) fails OddsError {
   @current = Belief(@model.states.distribution(belief))
+}
+
+// Both are declared, but no state that's still possible could lead to the observation.
+spec fn Updater.rules_out(self, action: Action, observation: Observation) -> Bool {
+  taken = @model.actions.position(action) else return false
+  seen = @model.observations.position(observation) else return false
+  effects = @model.dynamics.actions.get(taken) else return false
+  not @current.allows(effects, seen)
 }

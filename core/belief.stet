@@ -14,13 +14,15 @@ pub fn Belief.new(odds: Distribution) -> Belief {
 
 // Returns the belief after an action and its observation, or none if that can't be observed.
 pub fn Belief.after(self, action: Effects, observation: Size) -> Belief? {
+  claim (result is not none) == @allows(action, observation)
+
   var shares = Map<Size, Weight>()
   for state, share in @shares {
-    for next in action.transitions[state] {
-      hint = action.hints[next.index].first_where(hint => hint.index == observation) else continue
-      path = share.times(Weight(next.probability)).times(Weight(hint.probability))
-      shares[next.index] = if shares.get(next.index) is some(sum) { sum.plus(path) } else { path }
+    invariant shares.is_empty() == every earlier, _ in @shares {
+      _rest.has(earlier) or not may_show(action, earlier, observation)
     }
+
+    add_paths(edit shares, share, action, state, observation)
   }
 
   total = try sum_of(shares.values())
@@ -28,9 +30,39 @@ pub fn Belief.after(self, action: Effects, observation: Size) -> Belief? {
   Belief { shares }
 }
 
+// Adds a state's share to each state that it may lead to, in the part that gives the observation.
+fn add_paths(
+  edit shares: Map<Size, Weight>,
+  share: Weight,
+  action: Effects,
+  state: Size,
+  observation: Size,
+) {
+  claim shares.is_empty() == ((old shares).is_empty() and not may_show(action, state, observation))
+
+  for next in action.transitions[state] {
+    hint = action.hints[next.index].first_where(hint => hint.index == observation) else continue
+    path = share.times(Weight(next.probability)).times(Weight(hint.probability))
+    shares[next.index] = if shares.get(next.index) is some(sum) { sum.plus(path) } else { path }
+  }
+}
+
 // There's no Weight for 0, so an empty list has no sum.
 fn sum_of(weights: [Weight]) -> Weight? {
   var total = try weights.first()
   for weight in weights[1..] { total = total.plus(weight) }
   total
+}
+
+// Some state that's still possible may give the observation.
+pub spec fn Belief.allows(self, action: Effects, observation: Size) -> Bool {
+  any state, _ in @shares { may_show(action, state, observation) }
+}
+
+// The action can take this state to one that can give the observation.
+spec fn may_show(action: Effects, state: Size, observation: Size) -> Bool {
+  state < action.transitions.size and any next in action.transitions[state] {
+    next.index < action.hints.size
+      and any hint in action.hints[next.index] { hint.index == observation }
+  }
 }

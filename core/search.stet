@@ -33,10 +33,18 @@ pub fn run(
   target_gap: Gap,
   max_sweeps: SweepLimit,
 ) -> Outcome {
+  claim terminates
+  claim Bounds.back_up.calls.size <= max_backups
+  claim result.backups == Bounds.back_up.calls.size
+  claim if result.stop_reason == :out_of_budget { result.backups == max_backups }
+  claim if result.stop_reason == :reached_target { result.bounds.gap(dynamics.start) <= target_gap }
+
   effort = Effort { tolerance: sweep_aim * target_gap, max_sweeps }
   var bounds = Bounds { lower: LowerBound(dynamics, effort), upper: UpperBound(dynamics, effort) }
   var backups = 0, is_improving = true
   loop {
+    decreases max_backups - backups
+
     gap = bounds.gap(dynamics.start)
     if gap <= target_gap {
       return Outcome { bounds, backups, stop_reason: :reached_target }
@@ -67,6 +75,8 @@ fn Bounds.gap(self, belief: Distribution) -> F64 { @upper.at(belief) - @lower.at
 // `aim`.
 fn Bounds.explore(self, dynamics: Dynamics, aim: F64, max_size: Size) -> List<Distribution> {
   require max_size >= 1
+
+  claim 1 <= result.size <= max_size
 
   var path: List<Distribution> = [dynamics.start], allowed_gap = aim
   while path.size < max_size {
