@@ -65,3 +65,28 @@ test "each step keeps the policy's promise" (seed: u32, max_backups: Budget, max
     expect delivered >= bounds[action].lower - rounding
   }
 }
+
+test "a search only gives up for precision when the gap is a rounding error" (seed: u32) {
+  var rng = random.new(seed)
+  problem = plain.random_problem(edit rng, rng.between(1, 4), 0.6 * rng.float())
+  solution = pomdp.solve(problem.model(), max_backups: 500, target_gap: 0.0)
+  expect solution.stop_reason == :out_of_budget or solution.gap < 1e-12
+}
+
+// A huge penalty is the usual way to forbid an action.
+test "a forbidden action doesn't disturb the others' values" (seed: u32) {
+  set_time_limit(120s)  // A few problems need thousands of backups, with or without the penalty.
+  var rng = random.new(seed)
+  allowed = plain.random_problem(edit rng, rng.between(1, 3), 0.8 * rng.float())
+  penalized = plain.Problem {
+    ..allowed,
+    transitions: [allowed.transitions[0]] + allowed.transitions,
+    hints: [allowed.hints[0]] + allowed.hints,
+    rewards: [List.filled(allowed.start.size, -1e30)] + allowed.rewards,
+  }
+
+  expected = pomdp.solve(allowed.model(), max_backups: 1_000_000, target_gap: 0.05)
+  solution = pomdp.solve(penalized.model(), max_backups: 1_000_000, target_gap: 0.05)
+  expect solution.lower <= expected.upper + rounding and solution.upper >= expected.lower - rounding
+  expect solution.gap <= 0.05 and solution.policy.action(solution.updater.belief()) != 0
+}
