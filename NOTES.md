@@ -13,3 +13,13 @@
 4. An observation is reported as impossible exactly when the model rules it out, and then my belief is unchanged.
 5. The solver never makes more backups than I allowed.
 6. A model that makes no sense is refused, and I'm told where it's wrong.
+
+## Other rules
+- Odds have to add up to 1 to within 0.00001, and are then scaled to 1. An item that's listed twice gets the sum of its chances.
+- A model needs at least one state, action and observation, none of them repeated, and a discount of at least 0 and below 1.
+- A reward is refused if earning it forever would come to more than 1e300 either way.
+- A reward is earned when the action is taken, so the first one isn't discounted.
+- An undeclared action or observation gets its own failure from `update`, and leaves the belief unchanged. An undeclared state has a probability of 0.
+- `belief()` lists each state that's still possible, in the order declared. One that's too unlikely for a float shows as 0, and the updater still remembers its odds. Passing that list to `set_belief` does rule it out.
+- If rounding puts an upper bound below its lower bound, the two are reported as equal.
+- The same model and limits always give the same solution.
