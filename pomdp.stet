@@ -3,9 +3,11 @@
 
 pub module
 
+import ./core/lower { LowerBound }
 import ./core/odds
 import ./core/search
 import ./core/sweeps
+import ./core/upper { UpperBound }
 import ./model
 import ./policy { uncrossed }
 import ./updater
@@ -53,8 +55,15 @@ pub fn solve<State: Key + Copy + Owned + Shown, Action: Key + Copy + Owned + Sho
   max_sweeps: SweepLimit = 1000,
 ) -> Solution<State, Action, Observation> {
   claim search.run.calls.size == 1
-  claim before search.run(_, budget, _, _) { budget == max_backups }
+  claim before search.run(_, budget, target, sweep_limit) {
+    budget == max_backups and identical(target, target_gap) and sweep_limit == max_sweeps
+  }
+
+  // These count the steps that tighten a bound, wherever they're called from.
+  claim LowerBound.improve.calls.size == result.backups
+  claim UpperBound.improve.calls.size == result.backups
   claim result.backups <= max_backups
+  claim if result.stop_reason == :out_of_budget { result.backups == max_backups }
 
   search.Outcome { bounds, backups, stop_reason } =
     search.run(model.dynamics.value, max_backups, target_gap, max_sweeps)

@@ -10,6 +10,9 @@ pub type LowerBound { plans: Envelope }
 
 // The first plans each repeat one action forever.
 pub fn LowerBound.new(dynamics: Dynamics, effort: Effort) -> LowerBound {
+  // A pass over the model works out each action's values once.
+  claim Effects.values.calls.size <= dynamics.actions.size * effort.max_sweeps
+
   planes = dynamics.actions.map(action => {
     bracket(dynamics.state_count, dynamics.discount, effort, values => {
       action.values(dynamics.discount, values)

@@ -5,7 +5,7 @@ import ./dynamics { Dynamics }
 import ./lower { LowerBound }
 import ./odds { Distribution }
 import ./ranking { first_highest }
-import ./sweeps { Effort, SweepLimit }
+import ./sweeps { Effort, SweepLimit, bracket }
 import ./upper { UpperBound }
 
 // Each trial goes deep enough to leave this part of the gap. Aiming for the target at once would
@@ -36,6 +36,10 @@ pub fn run(
   claim terminates
   claim Bounds.back_up.calls.size <= max_backups
   claim result.backups == Bounds.back_up.calls.size
+  claim LowerBound.improve.calls.size == result.backups
+  claim UpperBound.improve.calls.size == result.backups
+  claim LowerBound.new.calls.size == 1 and UpperBound.new.calls.size == 1
+  claim before bracket(_, _, allowed, _) { allowed.max_sweeps == max_sweeps }
   claim if result.stop_reason == :out_of_budget { result.backups == max_backups }
   claim if result.stop_reason == :reached_target { result.bounds.gap(dynamics.start) <= target_gap }
 

@@ -22,6 +22,8 @@ pub type UpperBound {
 }
 
 pub fn UpperBound.new(dynamics: Dynamics, effort: Effort) -> UpperBound {
+  claim informed_step.calls.size <= effort.max_sweeps
+
   actions = dynamics.actions.size
   by_state = bracket(dynamics.state_count * actions, dynamics.discount, effort, values => {
     informed_step(dynamics, values)

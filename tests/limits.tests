@@ -1,0 +1,29 @@
+// Counts the solver's work from outside, by how far it has moved the bounds.
+import pomdp { Model }
+
+// The start earns 0 forever. Two states that it never reaches earn 1 and -1, which is all that
+// keeps the bounds apart. They begin at 2 and -2, and each sweep or backup can only halve them.
+fn standstill(start: [(Int, F64)]) -> Model<Int, Char, Char> {
+  rewards = [0.0, 0.0, 1.0, -1.0]
+  Model.new(
+    states: [0, 1, 2, 3],
+    actions: ['a'],
+    observations: ['.'],
+    start: start,
+    transition: (state, _) => [(state, 1.0)],
+    observation: (_, _) => [('.', 1.0)],
+    reward: (state, _) => rewards[state],
+    discount: 0.5,
+  )
+}
+
+test "each bound shows exactly as many sweeps and backups as were allowed" {
+  certain: List<(Int, F64)> = [(0, 1.0)]
+  unsure: List<(Int, F64)> = [(0, 0.5), (1, 0.5)]
+  (max_sweeps, max_backups) = (each(1, 2, 30), each(0, 1, 2, 7))
+  solution = pomdp.solve(standstill(each(certain, unsure)), max_backups, 0.0, max_sweeps)
+  distance = 2.0 * 0.5.powi(max_sweeps + max_backups)
+  expect (solution.lower / distance).is_near(-1.0, 1e-9)
+  expect (solution.upper / distance).is_near(1.0, 1e-9)
+  expect solution.backups == max_backups and solution.stop_reason == :out_of_budget
+}
