@@ -13,7 +13,7 @@ test "the best value is between the bounds" (seed: u32, max_backups: Budget, max
   var rng = random.new(seed)
   problem = plain.random_problem(edit rng, rng.between(1, 5), 0.3 * rng.float())
   solution = pomdp.solve(problem.model(), max_backups, target_gap: 0.0, max_sweeps: max_sweeps)
-  best = problem.earnings(problem.start, 5, _ => List.filled_by(problem.rewards.size, i => i))
+  best = problem.best_value(problem.start, 5)
   expect solution.lower <= best.high + rounding and solution.upper >= best.low - rounding
   expect solution.backups <= max_backups and solution.gap >= 0.0
 }
@@ -29,6 +29,31 @@ test "with two states and a long horizon, the bounds close on the best value" (s
     expect (solution.stop_reason == :reached_target) == (solution.gap <= 0.001)
     expect solution.gap <= 0.001 or solution.backups == max_backups < 100_000
   }
+}
+
+test "each action's value is between its bounds" (seed: u32, max_backups: Budget, sweeps: Sweeps) {
+  var rng = random.new(seed)
+  problem = plain.random_problem(edit rng, rng.between(1, 5), 0.3 * rng.float())
+  policy = pomdp.solve(problem.model(), max_backups, target_gap: 0.0, max_sweeps: sweeps).policy
+
+  // The second belief is one that the search is unlikely to have explored.
+  for belief in [problem.start, plain.random_odds(edit rng, problem.start.size)] {
+    reported = policy.action_bounds(plain.numbered(belief))
+    expect reported.map(bounds => bounds.action) == List.filled_by(problem.rewards.size, i => i)
+    for bounds in reported {
+      value = problem.action_value(belief, bounds.action, 4)
+      expect bounds.lower <= value.high + rounding and bounds.upper >= value.low - rounding
+    }
+  }
+}
+
+test "the policy's choice promises the solution's lower bound" (seed: u32, max_backups: Budget) {
+  var rng = random.new(seed)
+  problem = plain.random_problem(edit rng, rng.between(1, 5), 0.99 * rng.float())
+  solution = pomdp.solve(problem.model(), max_backups, max_sweeps: rng.between(1, 100))
+  belief = solution.updater.belief()
+  chosen = solution.policy.action_bounds(belief)[solution.policy.action(belief)]
+  expect chosen.lower >= solution.lower - rounding
 }
 
 test "following the policy earns the lower bound" (seed: u32, max_backups: Budget) {

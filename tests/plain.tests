@@ -85,6 +85,27 @@ pub fn Problem.earnings(
   }
 }
 
+// Says what the best policy earns from a belief, looking `depth` steps ahead.
+pub fn Problem.best_value(self, belief: [F64], depth: Size) -> Range {
+  @earnings(belief, depth, _ => List.filled_by(@rewards.size, i => i))
+}
+
+// Says what's earned by taking this action first, and following the best policy after it.
+pub fn Problem.action_value(self, belief: [F64], action: Int, depth: Size) -> Range {
+  var now = 0.0
+  for state, share in belief { now += share * @rewards[action][state] }
+
+  var value = Range { low: now, high: now }
+  for observation in 0..@observation_count() {
+    (chance, next) = @bayes(belief, action, observation) else continue
+    later = @best_value(next, depth)
+    value.low += @discount * chance * later.low
+    value.high += @discount * chance * later.high
+  }
+
+  value
+}
+
 fn Problem.earned_within(self, belief: [F64], depth: Size, allowed: fn([F64]) -> List<Int>) -> F64 {
   if depth == 0 { return 0.0 }
   var best = -F64.infinity()

@@ -15,6 +15,17 @@ test "the tiger policy listens until one side is two hints ahead" {
   expect solution.policy.action(updater.belief()) == :open_right
 }
 
+// Listening is best at even odds, so it's worth the published value. A door earns -45 on average,
+// and then the problem starts again.
+test "the bounds of the tiger problem's actions close on their known values" {
+  max_backups = each(0, 10, 100, 300, 100_000)
+  for bounds in pomdp.solve(tiger.model(), max_backups).policy.action_bounds(tiger.even) {
+    value = if bounds.action == :listen { 19.3714 } else { -45.0 + 0.95 * 19.3714 }
+    expect bounds.lower <= value + 0.00005 and bounds.upper >= value - 0.00005
+    expect max_backups < 100_000 or bounds.upper - bounds.lower <= 0.001
+  }
+}
+
 test "listening isn't worth its price when only this step counts and the odds are good" {
   policy = pomdp.solve(tiger.model(discount: 0.0), max_backups: 10).policy
   expect policy.action([(:left, 0.89), (:right, 0.11)]) == :listen
