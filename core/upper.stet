@@ -104,13 +104,20 @@ pub fn UpperBound.of_actions(self, prospects: [Prospect]) -> List<F64> {
 
 // Records the best action's bound at this belief, if that lowers the bound. Returns whether it did.
 pub fn UpperBound.improve(edit self, belief: Distribution, prospects: [Prospect]) -> Bool {
-  value = highest(@of_actions(prospects))
+  value = @padded(belief, highest(@of_actions(prospects)))
   before = @at(belief)
   if value >= before { return false }
   if belief is [certain] { @lower_corner(certain.index, value) } else { @add_point(belief, value) }
 
   // A gain that's small enough is lost when the dip is rounded.
   @at(belief) < before
+}
+
+// A point's value is read back as the corners' mean less its dip. Those can be far larger than the
+// value, so this adds the most that rounding them can take away. A corner is read back exactly.
+fn UpperBound.padded(self, belief: Distribution, value: F64) -> F64 {
+  if belief.size == 1 { return value }
+  value + F64(@corners.size + 2) * F64.epsilon() * (mean(belief, @corners) - value).abs()
 }
 
 fn UpperBound.lower_corner(edit self, state: Size, value: F64) {

@@ -1,0 +1,65 @@
+// These look at the bounds as the search left them, before a crossing is hidden by `uncrossed`.
+import random
+import ./tests/plain { Problem }
+
+const rounding = 1e-9
+
+// Returns the furthest that an upper bound is below its lower bound at this belief.
+fn crossing(policy: Policy<Int, Int, Int>, odds: [F64]) -> F64 {
+  belief = policy.model.states.distribution(plain.numbered(odds))
+  search.Bounds { lower, upper } = policy.bounds.value
+  var furthest = lower.at(belief) - upper.at(belief)
+  for prospect in policy.model.dynamics.prospects(belief) {
+    furthest = max(furthest, lower.of_actions([prospect])[0] - upper.of_actions([prospect])[0])
+  }
+
+  furthest
+}
+
+type Budget = Int where 0 <= it <= 200
+type Sweeps = Int where 1 <= it <= 100
+
+test "the bounds cross only by rounding" (seed: u32, max_backups: Budget, max_sweeps: Sweeps) {
+  var rng = random.new(seed)
+  problem = plain.random_problem(edit rng, rng.between(1, 6), 0.95 * rng.float())
+  policy = solve(problem.model(), max_backups, 0.0, max_sweeps).policy
+  expect crossing(policy, problem.start) <= rounding
+  for _ in 0..10 {
+    expect crossing(policy, plain.random_odds(edit rng, problem.start.size)) <= rounding
+  }
+}
+
+// Adds a state that can't be reached, which leaves the start's value as it was.
+fn with_distant_reward(problem: Problem, reward: F64) -> Problem {
+  stay = List.filled(problem.start.size, 0.0) + [1.0]
+  Problem {
+    start: problem.start + [0.0],
+    transitions: problem.transitions.map(rows => rows.map(row => row + [0.0]) + [stay]),
+    hints: problem.hints.map(rows => rows + [rows[0]]),
+    rewards: problem.rewards.map(row => row + [reward]),
+    discount: problem.discount,
+  }
+}
+
+// After one sweep, every state's bound is still on the scale of the distant reward.
+fn expect_undisturbed(problem: Problem, reward: F64) {
+  expected = solve(problem.model(), max_backups: 200)
+  disturbed = with_distant_reward(problem, reward)
+  solution = solve(disturbed.model(), max_backups: 2000, max_sweeps: 1)
+  expect solution.lower <= expected.upper + rounding and solution.upper >= expected.lower - rounding
+  expect crossing(solution.policy, disturbed.start) <= rounding
+}
+
+test "a huge reward elsewhere doesn't round a bound past the best value" (seed: u32) {
+  var rng = random.new(seed)
+  problem = plain.random_problem(edit rng, rng.between(2, 3), 0.6 * rng.float())
+  expect_undisturbed(problem, [1e15, 1e30, -1e15, -1e30][rng.below(4)])
+}
+
+// The first reported a gap of 0 at 1.941, where 1.951 can be earned. The others' bounds crossed, by
+// 0.09 and by 1e14.
+test "problems whose upper bound was once lost to rounding" {
+  (seed, discount, reward) = each((269, 0.1, 1e30), (13, 0.6, 1e15), (5, 0.6, 1e30))
+  var rng = random.new(seed)
+  expect_undisturbed(plain.random_problem(edit rng, 2, discount), reward)
+}
