@@ -13,6 +13,7 @@ pub data ActionBounds<Action: Owned> { action: Action, lower: F64, upper: F64 }
 pub type Policy<State: Key + Copy + Owned + Shown, Action: Key + Copy + Owned + Shown, Observation: Key + Copy + Owned + Shown> {
   internal model: Model<State, Action, Observation>,
   internal bounds: Frozen<Bounds>,
+  internal max_rounding: F64,
 }
 
 // Returns the action with the highest lower bound. A tie goes to the first one declared.
@@ -41,7 +42,7 @@ pub fn Policy.action_bounds(self, belief: [(State, F64)]) -> List<ActionBounds<A
   List.filled_by(lowers.size, i => ActionBounds {
     action: @model.actions.items[i],
     lower: lowers[i],
-    upper: uncrossed(uppers[i], lowers[i]),
+    upper: uncrossed(uppers[i], lowers[i], @max_rounding),
   })
 }
 
@@ -53,5 +54,12 @@ fn Policy.prospects(self, belief: [(State, F64)]) -> List<Prospect> {
   @model.dynamics.prospects(@model.states.distribution(belief))
 }
 
-// Bounds that have met can cross by a rounding error, and the gap is then 0.
-internal fn uncrossed(upper: F64, lower: F64) -> F64 { max(upper, lower) }
+// Bounds that have met can cross by a rounding error, and the gap is then 0. A wider crossing means
+// that one of them is wrong, and a gap of 0 would pass that off as a perfect answer.
+internal fn uncrossed(upper: F64, lower: F64, max_rounding: F64) -> F64 {
+  if lower - upper > max_rounding {
+    panic("the bounds crossed by more than rounding can explain")
+  }
+
+  max(upper, lower)
+}

@@ -64,14 +64,17 @@ pub fn solve<State: Key + Copy + Owned + Shown, Action: Key + Copy + Owned + Sho
   claim UpperBound.improve.calls.size == result.backups
   claim result.backups <= max_backups
   claim if result.stop_reason == :out_of_budget { result.backups == max_backups }
+  claim not result.upper < result.lower and identical(result.gap, result.upper - result.lower)
+  claim if result.stop_reason == :reached_target { not result.gap > target_gap }
 
   search.Outcome { bounds, backups, stop_reason } =
     search.run(model.dynamics.value, max_backups, target_gap, max_sweeps)
 
+  max_rounding = model.dynamics.max_rounding()
   lower = bounds.lower.at(model.dynamics.start)
-  upper = uncrossed(bounds.upper.at(model.dynamics.start), lower)
+  upper = uncrossed(bounds.upper.at(model.dynamics.start), lower, max_rounding)
   Solution {
-    policy: Policy { model, bounds: Frozen.of(bounds) },
+    policy: Policy { model, bounds: Frozen.of(bounds), max_rounding },
     updater: Updater.new(model),
     lower,
     upper,

@@ -3,6 +3,11 @@
 import math
 import ./odds { Chance, Distribution, mean }
 
+const smallest_float = 5e-324
+
+// A step takes fewer than ten roundings for each term, and the rest is room to spare.
+const roundings_per_term = 64.0
+
 // What one action does. Each list has an item for every state.
 pub data Effects {
   // The reward for taking the action in that state.
@@ -26,6 +31,20 @@ pub data Branch { observation: Size, probability: F64, belief: Distribution }
 
 // What taking an action at some belief earns at once, and all that may follow.
 pub data Prospect { reward: F64, discount: F64, branches: List<Branch> }
+
+// Returns a generous limit on how far rounding can move a bound. A step's sums have a term for each
+// state or observation, and each may be off by the last place of the largest value. The errors of
+// later steps add up as their rewards do.
+pub fn Dynamics.max_rounding(self) -> F64 {
+  var largest_reward = 0.0
+  for action in @actions {
+    for reward in action.rewards { largest_reward = max(largest_reward, reward.abs()) }
+  }
+
+  horizon = 1.0 / (1.0 - @discount)
+  last_place = max(largest_reward * horizon * F64.epsilon(), smallest_float)
+  roundings_per_term * F64(@state_count + @observation_count) * last_place * horizon
+}
 
 // Returns a prospect for each action.
 pub fn Dynamics.prospects(self, belief: Distribution) -> List<Prospect> {

@@ -98,6 +98,26 @@ test "a search only gives up for precision when the gap is a rounding error" (se
   expect solution.stop_reason == :out_of_budget or solution.gap < 1e-12
 }
 
+// `solve` and `action_bounds` panic if the bounds cross by more than `max_rounding` allows.
+test "no scale of reward or discount causes a panic or an overflow" (seed: u32, budget: Budget) {
+  var rng = random.new(seed)
+  discount = [0.0, 1e-300, 0.5, 0.99, 1.0 - 1e-9, 1.0 - 1e-16][rng.below(6)]
+  var problem = plain.random_problem(edit rng, rng.between(1, 5), discount)
+  scales = [0.0, 1e-323, 1e-310, 1.0, 1e15, 0.99e299 * (1.0 - discount)]
+  two_scales = [scales[rng.below(6)], scales[rng.below(6)]]
+  for edit rewards in problem.rewards {
+    for edit reward in rewards { reward *= two_scales[rng.below(2)] }
+  }
+
+  solution = pomdp.solve(problem.model(), budget, 0.0, max_sweeps: [1, 5, 1000][rng.below(3)])
+  expect solution.gap.is_finite() and solution.gap >= 0.0
+  for belief in [problem.start, plain.random_odds(edit rng, problem.start.size)] {
+    for bounds in solution.policy.action_bounds(plain.numbered(belief)) {
+      expect (bounds.upper - bounds.lower).is_finite() and bounds.lower <= bounds.upper
+    }
+  }
+}
+
 // A huge penalty is the usual way to forbid an action.
 test "a forbidden action doesn't disturb the others' values" (seed: u32) {
   set_time_limit(120s)  // A few problems need thousands of backups, with or without the penalty.
