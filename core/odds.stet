@@ -33,12 +33,24 @@ pub type Declared<T: Key + Copy + Owned + Shown> {
   pub readonly items: List<T>,
   positions: Map<T, Size>,
 }
+  claim every position, item in @items { @positions.get(item) == position }
+  claim every item, position in @positions { position < @items.size and @items[position] == item }
 
 pub data Repeated { name: Text }
 
 pub fn Declared.new(items: [T]) -> Declared<T> {
+  claim fails == has_repeat(items)
+  claim if succeeds { identical(result.items, items) }
+
   var positions = Map<T, Size>()
   for position, item in items {
+    invariant every known, earlier in positions { earlier < position and items[earlier] == known }
+    invariant every earlier in 0..position { positions.get(items[earlier]) == earlier }
+
+    prove if positions.get(item) is some(earlier) {
+      earlier < position and items[earlier] == items[position]
+    }
+
     if positions.has(item) { fail Repeated { name: "{item}" } }
     positions[item] = position
   }
@@ -46,12 +58,33 @@ pub fn Declared.new(items: [T]) -> Declared<T> {
   Declared { items: copy items, positions }
 }
 
-pub fn Declared.position(self, item: T) -> Size? { try @positions.get(item) }
+pub spec fn has_repeat<T: Equal + Exact>(items: [T]) -> Bool {
+  any later in 0..items.size {
+    any earlier in 0..later { items[earlier] == items[later] }
+  }
+}
+
+pub fn Declared.position(self, item: T) -> Size? {
+  claim (result is none) == not @items.has(item)
+  claim if result is some(position) { position < @items.size and @items[position] == item }
+
+  try @positions.get(item)
+}
 
 // An item that's left out has no chance, and one that's listed twice has the sum of its chances.
 pub fn Declared.distribution(self, odds: [(T, F64)]) -> Distribution {
+  claim if succeeds { @stands_for(result, odds) and @is_well_formed(odds) }
+  claim if @is_well_formed(odds) { succeeds or fails OddsError.bad_total(_) }
+
   var possible = Map<Size, F64>()
-  for (item, probability) in odds {
+  for at, (item, probability) in odds {
+    invariant every kept, _ in possible { kept < @items.size and is_possible(odds, @items[kept]) }
+    invariant every entry in odds[..at] {
+      entry.1 >= 0.0
+        and @position(entry.0) is some(known)
+        and (possible.has(known) or not entry.1 > 0.0)
+    }
+
     index = @position(item) else fail OddsError.undeclared("{item}")
     if not probability >= 0.0 { fail OddsError.bad_probability("{item}", probability) }
     if probability > 0.0 { possible.get_or_insert(index, 0.0) += probability }
@@ -60,7 +93,31 @@ pub fn Declared.distribution(self, odds: [(T, F64)]) -> Distribution {
   total = math.exact_sum(possible.values())
   if not total.is_near(1.0, total_tolerance) { fail OddsError.bad_total(total) }
 
-  possible
+  chances = possible
     .map((index, probability) => Chance { index, probability: probability / total })
     .sorted_by(chance => chance.index)
+
+  prove every chance in chances { possible.has(chance.index) }
+  prove every index, _ in possible { includes(chances, index) }
+  prove every index, item in @items { possible.has(index) == is_possible(odds, item) }
+  chances
+}
+
+// The distribution has each item that the odds give any chance, however small, and no other.
+pub spec fn Declared.stands_for(self, distribution: Distribution, odds: [(T, F64)]) -> Bool {
+  (every chance in distribution { chance.index < @items.size })
+    and every index, item in @items { includes(distribution, index) == is_possible(odds, item) }
+}
+
+pub spec fn includes(distribution: Distribution, index: Int) -> Bool {
+  any chance in distribution { chance.index == index }
+}
+
+pub spec fn is_possible<T: Equal + Exact>(odds: [(T, F64)], item: T) -> Bool {
+  any entry in odds { entry.0 == item and entry.1 > 0.0 }
+}
+
+// Each item was declared, and no probability is negative or NaN.
+pub spec fn Declared.is_well_formed(self, odds: [(T, F64)]) -> Bool {
+  every entry in odds { @items.has(entry.0) and entry.1 >= 0.0 }
 }

@@ -15,6 +15,12 @@ test "rounded probabilities are scaled to add up to 1" {
   expect thirds.size == 3 and thirds.all(((_, third)) => third.is_near(1.0 / 3.0, 1e-15))
 }
 
+test "the smallest probability stays above 0 when it's scaled down" {
+  tiny = each(5e-324, 1e-310, 1e-305)
+  [_, (1, kept)] = chances([('a', each(1.0, 1.000009)), ('b', tiny)]) else panic("b was dropped")
+  expect kept > 0.0 and (kept / tiny).is_near(1.0, 1e-5)
+}
+
 fn refusal(odds: [(Char, F64)]) -> OddsError? {
   _ = chances(odds) catch OddsError(e) { return e }
   none
@@ -28,4 +34,10 @@ test "odds that aren't a distribution are refused" {
   expect refusal([('a', 1.5), ('b', -0.5)]) == :bad_probability("b", -0.5)
   expect refusal([('a', 1.0), ('b', F64.nan())]) is :bad_probability("b", _)
   expect refusal([('a', 1.0), ('z', 0.0)]) == :undeclared("z")
+}
+
+test "the total may miss 1 by 0.00001 either way, and by no more" {
+  expect refusal([('a', each(0.9999901, 1.0000099))]) is none
+  total = each(0.9999899, 1.0000101)
+  expect refusal([('a', total)]) == :bad_total(total)
 }
