@@ -39,6 +39,10 @@ test "each list needs an item, and can't repeat one" {
   expect verdict(Draft { actions: [] }) == "the model has no actions"
   expect verdict(Draft { observations: [] }) == "the model has no observations"
   expect verdict(Draft { actions: ["run", "run"] }) == "run is listed twice among the actions"
+  expect verdict(Draft { states: ["good", "worn", "good"] })
+    == "good is listed twice among the states"
+  expect verdict(Draft { observations: ["hum", "hum"] })
+    == "hum is listed twice among the observations"
 }
 
 test "the discount has to make an endless run of rewards add up" {

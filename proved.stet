@@ -1,5 +1,6 @@
-// A rule that compares two calls. This file is only here for its proof.
+// Rules that span several calls, or every model. This file is only here for its proofs.
 import ./core/ranking { is_first_highest }
+import ./model { Model }
 import ./policy { ActionBounds, Policy }
 
 // The policy's action is the first of those with the highest lower bound, as it reports them.
@@ -16,4 +17,38 @@ spec fn is_choice(action: Int, reported: [ActionBounds<Int>]) -> Bool {
   any position, chosen in reported {
     chosen.action == action and is_first_highest(reported.map(other => other.lower), position)
   }
+}
+
+// Any model at all, with its three functions written out for each state and action.
+pub data Description {
+  states: List<Int>,
+  actions: List<Int>,
+  observations: List<Int>,
+  start: List<(Int, F64)>,
+  transitions: Map<(Int, Int), List<(Int, F64)>>,
+  hints: Map<(Int, Int), List<(Int, F64)>>,
+  rewards: Map<(Int, Int), F64>,
+  discount: F64,
+}
+
+fn Description.transition(self, state: Int, action: Int) -> List<(Int, F64)> {
+  @transitions.get((state, action)) else []
+}
+
+fn Description.observation(self, state: Int, action: Int) -> List<(Int, F64)> {
+  @hints.get((state, action)) else []
+}
+
+// `Model.new` is only proved for the functions that it's given, so this gives it every function.
+pub fn Description.model(self) -> Model<Int, Int, Int> {
+  Model.new(
+    states: @states,
+    actions: @actions,
+    observations: @observations,
+    start: @start,
+    transition: (state, action) => @transition(state, action),
+    observation: (state, action) => @observation(state, action),
+    reward: (state, action) => @rewards.get((state, action)) else 0.0,
+    discount: @discount,
+  )
 }

@@ -18,6 +18,10 @@ pub data Effects {
   hints: List<Distribution>,
 }
 
+pub spec fn Effects.has_rows(self, count: Int) -> Bool {
+  @rewards.size == count and @transitions.size == count and @hints.size == count
+}
+
 pub data Dynamics {
   state_count: Size,
   observation_count: Size,

@@ -73,8 +73,8 @@ pub fn Declared.position(self, item: T) -> Size? {
 
 // An item that's left out has no chance, and one that's listed twice has the sum of its chances.
 pub fn Declared.distribution(self, odds: [(T, F64)]) -> Distribution {
-  claim if succeeds { @stands_for(result, odds) and @is_well_formed(odds) }
-  claim if @is_well_formed(odds) { succeeds or fails OddsError.bad_total(_) }
+  claim if succeeds { @stands_for(result, odds) and is_well_formed(odds, @items) }
+  claim if is_well_formed(odds, @items) { succeeds or fails OddsError.bad_total(_) }
 
   var possible = Map<Size, F64>()
   for at, (item, probability) in odds {
@@ -118,6 +118,6 @@ pub spec fn is_possible<T: Equal + Exact>(odds: [(T, F64)], item: T) -> Bool {
 }
 
 // Each item was declared, and no probability is negative or NaN.
-pub spec fn Declared.is_well_formed(self, odds: [(T, F64)]) -> Bool {
-  every entry in odds { @items.has(entry.0) and entry.1 >= 0.0 }
+pub spec fn is_well_formed<T: Equal + Exact>(odds: [(T, F64)], declared: [T]) -> Bool {
+  every entry in odds { declared.has(entry.0) and entry.1 >= 0.0 }
 }
