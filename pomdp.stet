@@ -66,6 +66,7 @@ pub fn solve<State: Key + Copy + Owned + Shown, Action: Key + Copy + Owned + Sho
   claim if result.stop_reason == :out_of_budget { result.backups == max_backups }
   claim not result.upper < result.lower and identical(result.gap, result.upper - result.lower)
   claim if result.stop_reason == :reached_target { not result.gap > target_gap }
+  claim identical(result.updater, Updater.new(model)) and identical(result.policy.model, model)
 
   search.Outcome { bounds, backups, stop_reason } =
     search.run(model.dynamics.value, max_backups, target_gap, max_sweeps)

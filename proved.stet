@@ -1,7 +1,9 @@
 // Rules that span several calls, or every model. This file is only here for its proofs.
+import ./core/odds { is_possible }
 import ./core/ranking { is_first_highest }
 import ./model { Model }
 import ./policy { ActionBounds, Policy }
+import ./updater { Updater }
 
 // The policy's action is the first of those with the highest lower bound, as it reports them.
 pub fn choose_and_report(
@@ -51,4 +53,23 @@ pub fn Description.model(self) -> Model<Int, Int, Int> {
     reward: (state, action) => @rewards.get((state, action)) else 0.0,
     discount: @discount,
   )
+}
+
+// The rule for impossible observations, in terms of the odds that the user wrote.
+pub fn Description.observe(self, belief: [(Int, F64)], action: Int, observation: Int) -> Bool {
+  require @actions.has(action), @observations.has(observation)
+
+  claim if succeeds {
+    result == any from in @states {
+      is_possible(belief, from) and any to in @states {
+        is_possible(@transition(from, action), to)
+          and is_possible(@observation(to, action), observation)
+      }
+    }
+  }
+
+  var updater = Updater(@model())
+  updater.set_belief(belief)
+  updater.update(action, observation) catch :impossible_observation { return false }
+  true
 }

@@ -1,7 +1,7 @@
 // Keeps the user's belief up to date as they act and observe.
 
 import ./core/belief { Belief }
-import ./core/odds { OddsError }
+import ./core/odds { OddsError, includes, is_possible }
 import ./model { Model }
 
 pub type UpdateError = impossible_observation | undeclared_action | undeclared_observation
@@ -26,11 +26,20 @@ pub type Updater<State: Key + Copy + Owned + Shown, Action: Key + Copy + Owned +
 pub fn Updater.new(
   take model: Model<State, Action, Observation>,
 ) -> Updater<State, Action, Observation> {
+  claim identical(result.model, model)
+  claim every state: Size {
+    result.current.shares.has(state) == includes(model.dynamics.start, state)
+  }
+
   Updater { current: Belief(model.dynamics.start), model }
 }
 
 // Returns the odds of each state that's still possible, in the order they were declared.
 pub fn Updater.belief(self) -> List<(State, F64)> {
+  claim every position, state in @model.states.items {
+    result.any(entry => entry.0 == state) == @current.shares.has(position)
+  }
+
   @current.shares
     .map((state, share) => (state, share.float()))
     .sorted_by(((state, _)) => state)
@@ -53,6 +62,14 @@ pub fn Updater.update(edit self, action: Action, observation: Observation) fails
     (old self).model.observations.position(observation) is none
   }
 
+  // A state is ruled out only by the model, and never by how unlikely it has become.
+  claim identical(@model, old @model)
+  claim if succeeds {
+    every to: Size {
+      @current.shares.has(to) == (old self).may_reach(to, action, observation)
+    }
+  }
+
   taken = @model.actions.position(action) else fail :undeclared_action
   seen = @model.observations.position(observation) else fail :undeclared_observation
   @current = @current.after(@model.dynamics.actions[taken], seen) else fail :impossible_observation
@@ -60,6 +77,14 @@ pub fn Updater.update(edit self, action: Action, observation: Observation) fails
 
 // Replaces the belief, as after a restart or news from outside the model.
 pub fn Updater.set_belief(edit self, belief: [(State, F64)]) fails OddsError {
+  claim if fails { identical(self, old self) }
+  claim identical(@model, old @model)
+  claim if succeeds {
+    every position, state in @model.states.items {
+      @current.shares.has(position) == is_possible(belief, state)
+    }
+  }
+
   @current = Belief(@model.states.distribution(belief))
 }
 
@@ -69,4 +94,12 @@ spec fn Updater.rules_out(self, action: Action, observation: Observation) -> Boo
   seen = @model.observations.position(observation) else return false
   effects = @model.dynamics.actions.get(taken) else return false
   not @current.allows(effects, seen)
+}
+
+// Some state that's still possible could lead to this one, and then to the observation.
+spec fn Updater.may_reach(self, to: Size, action: Action, observation: Observation) -> Bool {
+  taken = @model.actions.position(action) else return false
+  seen = @model.observations.position(observation) else return false
+  effects = @model.dynamics.actions.get(taken) else return false
+  @current.may_reach(effects, to, seen)
 }

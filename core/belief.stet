@@ -1,7 +1,7 @@
 // Applies Bayes' rule to a belief that's followed for as long as a decision repeats.
 
 import ./dynamics { Effects }
-import ./odds { Distribution }
+import ./odds { Distribution, includes }
 import ./weight { Weight }
 
 // Has the probability of each state that's still possible. These are Weights because a long run of
@@ -9,17 +9,28 @@ import ./weight { Weight }
 pub type Belief { pub readonly shares: Map<Size, Weight> }
 
 pub fn Belief.new(odds: Distribution) -> Belief {
+  claim every state: Size { result.shares.has(state) == includes(odds, state) }
+
   Belief { shares: Map.of(odds, chance => (chance.index, Weight(chance.probability))) }
 }
 
 // Returns the belief after an action and its observation, or none if that can't be observed.
 pub fn Belief.after(self, action: Effects, observation: Size) -> Belief? {
   claim (result is not none) == @allows(action, observation)
+  claim if result is some(next) {
+    every to: Size { next.shares.has(to) == @may_reach(action, to, observation) }
+  }
 
   var shares = Map<Size, Weight>()
   for state, share in @shares {
     invariant shares.is_empty() == every earlier, _ in @shares {
       _rest.has(earlier) or not may_show(action, earlier, observation)
+    }
+
+    invariant every to: Size {
+      shares.has(to) == any earlier, _ in @shares {
+        not _rest.has(earlier) and is_path(action, earlier, to, observation)
+      }
     }
 
     add_paths(edit shares, share, action, state, observation)
@@ -39,6 +50,9 @@ fn add_paths(
   observation: Size,
 ) {
   claim shares.is_empty() == ((old shares).is_empty() and not may_show(action, state, observation))
+  claim every to: Size {
+    shares.has(to) == ((old shares).has(to) or is_path(action, state, to, observation))
+  }
 
   for next in action.transitions[state] {
     hint = action.hints[next.index].first_where(hint => hint.index == observation) else continue
@@ -65,4 +79,16 @@ spec fn may_show(action: Effects, state: Size, observation: Size) -> Bool {
     next.index < action.hints.size
       and any hint in action.hints[next.index] { hint.index == observation }
   }
+}
+
+// Some state that's still possible may lead to this one, which may give the observation.
+pub spec fn Belief.may_reach(self, action: Effects, to: Size, observation: Size) -> Bool {
+  any state, _ in @shares { is_path(action, state, to, observation) }
+}
+
+spec fn is_path(action: Effects, from: Size, to: Size, observation: Size) -> Bool {
+  from < action.transitions.size
+    and includes(action.transitions[from], to)
+    and to < action.hints.size
+    and includes(action.hints[to], observation)
 }

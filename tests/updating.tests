@@ -63,6 +63,38 @@ test "an observation that's less likely than the smallest float is still possibl
   expect updater.belief() == [(true, 1.0)]
 }
 
+test "the smallest odds keep an observation possible, wherever they're given" {
+  tiny = each(5e-324, 1e-310, 1e-305)
+  (at_start, in_transition, in_hint) = each((tiny, 0.0, 1.0), (0.0, tiny, 1.0), (tiny, tiny, tiny))
+  start: List<(Bool, F64)> = [(false, 1.000009), (true, at_start)]
+  model = Model<Bool, Char, Char>.new(
+    states: [false, true],
+    actions: ['a'],
+    observations: ['.', '!'],
+    start: start,
+    transition: (is_cracked, _) => [(is_cracked, 1.0), (true, in_transition)],
+    observation: (is_cracked, _) => {
+      alarm = if is_cracked { in_hint } else { 0.0 }
+      [('.', 1.0 - alarm), ('!', alarm)]
+    },
+    reward: (_, _) => 0.0,
+    discount: 0.5,
+  )
+
+  var updater = Updater(model)
+  if each(false, true) { updater.set_belief(start) }
+  updater.update('a', '!')
+  expect updater.belief() == [(true, 1.0)]
+}
+
+test "a state that shows as 0 is still listed, until that list is set as the belief" {
+  var updater = Updater(tiger.model())
+  for _ in 0..3000 { updater.update(:listen, :left) }
+  expect updater.belief() == [(:left, 1.0), (:right, 0.0)]
+  updater.set_belief(updater.belief())
+  expect updater.belief() == [(:left, 1.0)]
+}
+
 test "the updater agrees with Bayes' rule on full tables" (seed: u32) {
   var rng = random.new(seed)
   problem = plain.random_problem(edit rng, rng.between(1, 5), 0.9)
@@ -78,5 +110,7 @@ test "the updater agrees with Bayes' rule on full tables" (seed: u32) {
     }
 
     for state, share in belief { expect updater.probability(state).is_near(share, 1e-12) }
+    possible = plain.numbered(belief).filter(((_, share)) => share > 0.0)
+    expect updater.belief() == possible.map(((state, _)) => (state, updater.probability(state)))
   }
 }
