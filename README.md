@@ -62,6 +62,7 @@ demo/main.stet plans the upkeep of a machine, and handles an impossible observat
 - **Odds and beliefs** are lists of `(item, probability)`. Leave out what's impossible.
 - **`transition` and `reward`** are given the state in which the action is taken, and **`observation`** the state in which it ends. If a reward depends on the next state, give its average.
 - **A backup** updates both bounds at one belief. `solve` stops with `:reached_target`, `:out_of_budget` or, if floats can't close the gap any further, `:out_of_precision`. The bounds hold in each case, so read `gap` to see how good the policy is known to be.
+- **A tie** is two lower bounds that are exactly equal as floats. Actions that mirror each other needn't tie, since rounding can part them, and the search may explore one more than another. With a prize in one of four boxes at even odds, the policy may check the third box first, for a lead of 9e-16.
 - **The starting bounds** take at most `max_sweeps` passes over the model each, before the first backup.
 
 ## Speed

@@ -16,7 +16,8 @@ pub type Policy<State: Key + Copy + Owned + Shown, Action: Key + Copy + Owned + 
   internal max_rounding: F64,
 }
 
-// Returns the action with the highest lower bound. A tie goes to the first one declared.
+// Returns the action with the highest lower bound. A tie goes to the first one declared. Only
+// equal floats tie, so rounding may choose between actions that are equally good.
 pub fn Policy.action(self, belief: [(State, F64)]) -> Action fails OddsError {
   claim if succeeds {
     any position, action in @model.actions.items {

@@ -59,7 +59,8 @@ pub fn Dynamics.prospects(self, belief: Distribution) -> List<Prospect> {
   })
 }
 
-// The sum is exact, so that actions which mirror each other tie, whatever the order of the states.
+// The sum is exact, so the same rewards give the same total, whatever the order of the states. The
+// sums over what follows aren't, so rounding can still part actions that mirror each other.
 fn expected_reward(action: Effects, belief: Distribution) -> F64 {
   var total = math.ExactSum.new()
   for state in belief {

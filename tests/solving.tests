@@ -53,7 +53,7 @@ fn guessing(doors: [Int], prize: F64, discount: F64) -> Model<Int, Int, Bool> {
   )
 }
 
-test "a tie goes to the first action declared, though the sums are in different orders" {
+test "actions that differ only in which state has which reward tie, and the first is chosen" {
   doors = each([0, 1, 2], [1, 2, 0], [2, 0, 1], [2, 1, 0])
   model = guessing(doors, prize: each(0.2, 0.7, 1.0, 10.0), discount: each(0.0, 0.9))
   solution = pomdp.solve(model, max_backups: each(0, 20))
@@ -64,6 +64,39 @@ test "a tie for the lead goes to the first of the leaders" {
   policy = pomdp.solve(guessing([0, 2, 1], prize: 1.0, discount: 0.9), max_backups: 20).policy
   expect policy.action([(0, 0.2), (1, 0.4), (2, 0.4)]) == 2
   expect policy.action([(0, 0.2), (1, 0.4 + 1e-12), (2, 0.4)]) == 1
+}
+
+type Search = check(Int) | guess(Int)
+
+// A prize is in one of four boxes. A check is right 85% of the time, and a guess hides it afresh.
+fn four_boxes() -> Model<Int, Search, Bool> {
+  boxes = [0, 1, 2, 3]
+  quarters = boxes.map(box => (box, 0.25))
+  Model.new(
+    states: boxes,
+    actions: boxes.map(box => Search.check(box)) + boxes.map(box => Search.guess(box)),
+    observations: [true, false],
+    start: quarters,
+    transition: (prize, search) => if search is :check(_) { [(prize, 1.0)] } else { quarters },
+    observation: (prize, search) => match search {
+      :check(box) => [(box == prize, 0.85), (box != prize, 0.15)]
+      :guess(_) => [(false, 1.0)]
+    },
+    reward: (prize, search) => match search {
+      :check(_) => -0.5
+      :guess(box) => if box == prize { 10.0 } else { -20.0 }
+    },
+    discount: 0.9,
+  )
+}
+
+// README.md gives this example. A tolerance for ties would pick the first box, and fail here.
+test "rounding can part actions that mirror each other, and then the higher bound wins" {
+  solution = pomdp.solve(four_boxes(), max_backups: 0)
+  belief = solution.updater.belief()
+  checks = solution.policy.action_bounds(belief)[..4].map(bounds => bounds.lower)
+  expect checks.all(lower => lower.is_near(checks[0], 1e-14))
+  expect checks[2] > checks[0] and solution.policy.action(belief) == :check(2)
 }
 
 test "the lower bound decides, even where another action's upper bound is higher" {
