@@ -1,6 +1,7 @@
 // These look at the bounds as the search left them, before a crossing is hidden by `uncrossed`.
 import random
 import ./tests/plain { Problem }
+import ./tests/tiger
 
 const rounding = 1e-9
 
@@ -27,6 +28,10 @@ test "the bounds cross only by rounding" (seed: u32, max_backups: Budget, max_sw
   for _ in 0..10 {
     expect crossing(policy, plain.random_odds(edit rng, problem.start.size)) <= rounding
   }
+}
+
+test "the crossing that's let pass in an ordinary problem is tiny" {
+  expect 0.0 < solve(tiger.model(), max_backups: 0).policy.max_rounding < 1e-8
 }
 
 // Adds a state that can't be reached, which leaves the start's value as it was.

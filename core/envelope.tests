@@ -7,6 +7,10 @@ test "a plane is dropped only when a new one covers it in every state" {
   expect envelope.size() == 3
 }
 
+test "a plane is kept for the smallest lead" {
+  expect Envelope([[1.0 + F64.epsilon(), 0.0], [1.0, 5.0]]).size() == 2
+}
+
 type Level = Int where 0 <= it <= 3
 
 test "the height is that of the highest plane ever added" (added: List<[Level; 2]>, share: u8) {

@@ -25,6 +25,13 @@ test "a point lowers the bound along straight lines to the corners" {
   expect [0.25, 0.5, 0.75, 1.0].map(left => upper.at(left_by(left))) == [6.0, 2.0, 3.0, 4.0]
 }
 
+test "a point's dip may be due to a rare state, so a belief with less of that gets less of it" {
+  rare = 0.5.powi(each(60, 1000))
+  var upper = flat(10.0)
+  upper.add_point(left_by(rare), 2.0)
+  expect [rare, rare / 4.0, 0.0].map(left => upper.at(left_by(left))) == [2.0, 8.0, 10.0]
+}
+
 test "a point is dropped only when it's no longer the best anywhere" {
   var upper = flat(10.0)
   upper.add_point(left_by(0.25), 7.0)

@@ -2,8 +2,9 @@
 import pomdp { Model }
 
 // The start earns 0 forever. Two states that it never reaches earn 1 and -1, which is all that
-// keeps the bounds apart. They begin at 2 and -2, and each sweep or backup can only halve them.
-fn standstill(start: [(Int, F64)]) -> Model<Int, Char, Char> {
+// keeps the bounds apart. Each sweep or backup multiplies them by the discount, so at 0.5 they
+// begin at 2 and -2, and are halved each time.
+fn standstill(start: [(Int, F64)], discount: F64 = 0.5) -> Model<Int, Char, Char> {
   rewards = [0.0, 0.0, 1.0, -1.0]
   Model.new(
     states: [0, 1, 2, 3],
@@ -13,7 +14,7 @@ fn standstill(start: [(Int, F64)]) -> Model<Int, Char, Char> {
     transition: (state, _) => [(state, 1.0)],
     observation: (_, _) => [('.', 1.0)],
     reward: (state, _) => rewards[state],
-    discount: 0.5,
+    discount: discount,
   )
 }
 
@@ -26,4 +27,9 @@ test "each bound shows exactly as many sweeps and backups as were allowed" {
   expect (solution.lower / distance).is_near(-1.0, 1e-9)
   expect (solution.upper / distance).is_near(1.0, 1e-9)
   expect solution.backups == max_backups and solution.stop_reason == :out_of_budget
+}
+
+test "1,000 sweeps are allowed by default" {
+  solution = pomdp.solve(standstill([(0, 1.0)], discount: 0.999), max_backups: 0)
+  expect solution.upper.is_near(1000.0 * 0.999.powi(1000), 1e-6)
 }

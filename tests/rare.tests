@@ -44,6 +44,36 @@ test "a rare and costly failure counts if it may already have happened" {
   }
 }
 
+// A coin is tossed at each step. Betting pays on heads and costs twice that on tails, so it's only
+// worth it after a glimpse of heads. That's rare, but adds 50 to each later step on average.
+test "a rare observation is worth waiting for" {
+  odds = each(1e-10, 1e-20, 1e-290)
+  toss: List<(Bool, F64)> = [(false, 0.5), (true, 0.5)]
+  model = Model<Bool, Bool, Bool>.new(
+    states: [false, true],
+    actions: [false, true],
+    observations: [false, true],
+    start: toss,
+    transition: (_, _) => toss,
+    observation: (is_heads, _) => [(false, 1.0), (true, if is_heads { odds } else { 0.0 })],
+    reward: (is_heads, bets) => if not bets {
+      0.0
+    } else if is_heads {
+      100.0 / odds
+    } else {
+      -200.0 / odds
+    },
+    discount: 0.5,
+  )
+
+  // The first plan that bets does so forever, and each backup only halves its loss of up to 1e292.
+  solution = pomdp.solve(model, max_backups: 2000, target_gap: 1e-7)
+  waiting = solution.policy.action_bounds(toss)[0]
+  for bound in [solution.lower, solution.upper, waiting.lower, waiting.upper] {
+    expect bound.is_near(50.0, 1e-6)
+  }
+}
+
 // A rare state that's added to a problem, and that leads back to its start.
 data RareEvent {
   odds: F64,
