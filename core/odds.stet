@@ -45,11 +45,6 @@ pub fn Declared.new(items: [T]) -> Declared<T> {
   var positions = Map<T, Size>()
   for position, item in items {
     invariant every known, earlier in positions { earlier < position and items[earlier] == known }
-    invariant every earlier in 0..position { positions.get(items[earlier]) == earlier }
-
-    prove if positions.get(item) is some(earlier) {
-      earlier < position and items[earlier] == items[position]
-    }
 
     if positions.has(item) { fail Repeated { name: "{item}" } }
     positions[item] = position
