@@ -7,11 +7,11 @@
 - **Where is the gap measured?** Here it's at the starting belief.
 
 ## Rules that must always hold
-1. The best value that any policy could earn is between the two bounds, apart from rounding.
+1. The best value that any policy could earn is between the two bounds, apart from rounding. So is each action's value between its own, however rare the events that decide it.
 2. Following the policy earns at least the lower bound, on average.
 3. The policy picks the action with the highest lower bound, and a tie goes to the first one declared.
 4. An observation is reported as impossible exactly when the model rules it out, and then my belief is unchanged.
-5. The solver never makes more backups than I allowed.
+5. The solver never makes more backups than I allowed, nor more sweeps.
 6. A model that makes no sense is refused, and I'm told where it's wrong.
 
 ## Other rules

@@ -63,7 +63,7 @@ demo/main.stet plans the upkeep of a machine, and handles an impossible observat
 - **`transition` and `reward`** are given the state in which the action is taken, and **`observation`** the state in which it ends. If a reward depends on the next state, give its average.
 - **A backup** updates both bounds at one belief. `solve` stops with `:reached_target`, `:out_of_budget` or, if floats can't close the gap any further, `:out_of_precision`. The bounds hold in each case, so read `gap` to see how good the policy is known to be.
 - **A tie** is two lower bounds that are exactly equal as floats. Actions that mirror each other needn't tie, since rounding can part them, and the search may explore one more than another. With a prize in one of four boxes at even odds, the policy may check the third box first, for a lead of 9e-16.
-- **The starting bounds** take at most `max_sweeps` passes over the model each, before the first backup.
+- **The starting bounds** take at most `max_sweeps` passes over the model each, before the first backup. If the rewards are huge and that's too few passes, `:out_of_precision` can leave a wide gap, so raise it.
 
 ## Speed
 The method is heuristic search value iteration. Later backups cost more than early ones, and each may keep a float for every state. The upper bound usually settles last, so a policy is often better than its gap suggests. On RockSample(7, 8), with 12,545 states and 13 actions, one core gave these results:
@@ -71,17 +71,25 @@ The method is heuristic search value iteration. Later backups cost more than ear
 | Backups | Lower | Upper | Time |
 |-:|-:|-:|-:|
 | 0 | 7.35 | 27.70 | 1 s |
-| 1,000 | 19.55 | 25.23 | 5 s |
-| 5,000 | 20.72 | 24.55 | 43 s |
+| 1,000 | 19.56 | 25.23 | 5 s |
+| 5,000 | 20.67 | 24.55 | 43 s |
 
 ## What's proved
-These cover the calls that don't panic, for the state, action and observation types that the package's own demo and proofs use.
-- The search ends, makes no more backups than the budget, and reports how many it made.
-- No action has a higher lower bound than the policy's choice, as `action_bounds` reports them, and no action declared before it has one as high.
-- An update that fails leaves the belief unchanged.
-- A declared action and observation are refused as impossible exactly when no state in the belief can lead to that observation, by the model's stored tables. Building those tables, and the belief that an update leaves, are only tested.
+These cover the calls that don't panic. They're proved for any model whose states, actions and observations are Ints. Other types run the same generic code, but the package's proofs don't cover yours.
+- **The limits.** The search ends. It works on each bound exactly as many times as the backups it reports, and that's within the budget. Each starting bound takes at most `max_sweeps` passes.
+- **The report.** `gap` is `upper` minus `lower`, and isn't negative. It isn't above the target after `:reached_target`, and the whole budget was spent after `:out_of_budget`. Whether the bounds are right is only tested.
+- **The choice.** No action has a higher lower bound than the policy's choice, as `action_bounds` reports them, and no action declared before it has one as high.
+- **Impossible observations.** A declared action and observation are refused as impossible exactly when no state in the belief can lead to that observation. This goes by the odds that you wrote, where anything above 0 is possible. A belief keeps exactly the states that are still possible, from the start, after `set_belief` and after each update. The probabilities that it gives them are only tested.
+- **Failures change nothing.** An `update` or a `set_belief` that fails leaves the belief as it was.
+- **Bad models.** A model is refused for an empty list, a repeated or undeclared item, a negative or NaN probability, a bad discount or a reward that can't be added up. The only other refusal is for the total of some odds, and that check is only tested. An accepted model keeps your rewards and discount exactly.
+
+## What's checked at run time
+- If `solve` or `action_bounds` finds an upper bound further below its lower bound than rounding can explain, it panics, since that's a bug in this package. The allowance grows with the model's largest reward and as the discount nears 1, so one huge penalty makes this check loose.
+- Indexes into the tables are in range.
 
 ## What's only tested
-- The best value is between the bounds, and the policy earns its lower bound. These are compared with two independent solvers on random problems, and with the tiger problem's published value. They hold apart from rounding, which grows with the rewards and as the discount nears 1.
-- The updater agrees with Bayes' rule, and never rules a state out just because its probability is too small for a float.
-- Bad models and beliefs are refused, and accepted ones don't cause a panic or an overflow. Indexes into the tables are checked at run time.
+- The best value is between the bounds, each action's value is between its own, and the policy earns its lower bound. These are compared with plain, independent solvers on random problems, and with the tiger problem's published value. They're also tried with rare states and observations whose odds go down to 1e-290, with stakes to match. They hold apart from rounding, which grows with the rewards and as the discount nears 1.
+- The bounds don't cross by more than rounding, even with a huge reward elsewhere in the model.
+- The updater agrees with Bayes' rule, and a probability as small as 5e-324 isn't rounded to 0 when it's stored.
+- Odds are refused if their total is too far from 1, and a refusal names the right place.
+- Accepted models don't cause a panic or an overflow, from the smallest rewards to the largest.
