@@ -1,5 +1,7 @@
 // Actions that are equally good tie, however their sums round, and the first one declared wins.
 import pomdp { Model }
+import random { Rng }
+import ./plain { Problem }
 
 type Duty = wait | listen
 
@@ -20,4 +22,62 @@ test "a hint that tells nothing doesn't put a later action ahead" {
   )
 
   expect pomdp.solve(model, max_backups: 1000).policy.action([('x', 1.0)]) == :wait
+}
+
+// Declares each action a second time. Its twin also shows the toss of a bent coin, which tells
+// nothing, so the two are equally good at every belief.
+fn with_twins(problem: Problem, edit rng: Rng) -> Problem {
+  unseen = List.filled(problem.observation_count(), 0.0)
+  heads = rng.float()
+  plain_hints = problem.hints.map(rows => rows.map(row => row + unseen))
+  tossed_hints = problem.hints.map(rows => rows.map(row => {
+    row.map(odds => odds * heads) + row.map(odds => odds * (1.0 - heads))
+  }))
+
+  Problem {
+    ..problem,
+    transitions: problem.transitions + problem.transitions,
+    hints: if rng.below(2) == 0 { plain_hints + tossed_hints } else { tossed_hints + plain_hints },
+    rewards: problem.rewards + problem.rewards,
+  }
+}
+
+type Budget = Int where 0 <= it <= 60
+
+test "an action never loses to an equally good one that's declared later" (
+  seed: u32,
+  budget: Budget,
+) {
+  var rng = random.new(seed)
+  var problem = plain.random_problem(edit rng, rng.between(1, 8), 0.99 * rng.float())
+  scale = [1e-200, 1.0, 1e200][rng.below(3)]
+  for edit rewards in problem.rewards {
+    for edit reward in rewards { reward *= scale }
+  }
+
+  policy = pomdp.solve(with_twins(problem, edit rng).model(), budget, target_gap: 0.0).policy
+  for _ in 0..10 {
+    belief = plain.numbered(plain.random_odds(edit rng, problem.start.size))
+    chosen = policy.action(belief)
+    expect chosen < problem.rewards.size
+    bounds = policy.action_bounds(belief)
+    expect bounds[chosen].lower == bounds[chosen + problem.rewards.size].lower
+  }
+}
+
+// The first action earns 0 on average, but its stakes make its sums round by far more than `lead`.
+test "a real lead isn't taken for a tie, whatever is at stake in another action" {
+  (stake, lead) = (each(1.0, 1e15, 1e30), each(1e-200, 1e-12, 5.0))
+  toss = [0.5, 0.5, 0.0].list()
+  safe = [0.0, 0.0, 1.0].list()
+  problem = Problem {
+    start: safe,
+    transitions: [[safe, safe, toss], [safe, safe, safe]],
+    hints: List.filled(2, List.filled(3, [1.0].list())),
+    rewards: [[stake, -stake, 0.0], [stake, -stake, lead]],
+    discount: 0.5,
+  }
+
+  policy = pomdp.solve(problem.model(), max_backups: 0, target_gap: 0.0, max_sweeps: 2000).policy
+  expect policy.action(plain.numbered(safe)) == 1
 }
