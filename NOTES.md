@@ -2,7 +2,7 @@
 
 ## Open questions
 - **What is an action's lower bound?** Here it's the action's expected reward now, plus the discounted lower bound at each belief that it may lead to. So every action has one at every belief, even an action that the search never preferred.
-- **What is a tie?** Here it's two lower bounds that are exactly equal, as the policy reports them. There's no tolerance, since one would let a lower bound beat a higher one. So of two actions that mirror each other, rounding or the search's path may put the later one ahead.
+- **What is a tie?** Here a lower bound ties with the highest if one step's rounding could be all that parts them, and it's then reported as equal. That's about 2e-15 of the size of the terms that make up the bound, for each state and observation that's possible in that step, by whichever of the two actions rounds less. A real lead that small is lost. The alternative is to compare floats exactly, and let rounding choose between equal actions. Of two actions that mirror each other, the later one still wins if the search has raised its bound further. Calling those a tie too would take a tolerance as wide as the gap.
 - **What counts as a backup?** Here it's one update of both bounds at one belief. Working out the starting bounds, before any belief is explored, isn't counted, and has a limit of its own.
 - **Where is the gap measured?** Here it's at the starting belief.
 

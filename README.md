@@ -62,7 +62,7 @@ demo/main.stet plans the upkeep of a machine, and handles an impossible observat
 - **Odds and beliefs** are lists of `(item, probability)`. Leave out what's impossible.
 - **`transition` and `reward`** are given the state in which the action is taken, and **`observation`** the state in which it ends. If a reward depends on the next state, give its average.
 - **A backup** updates both bounds at one belief. `solve` stops with `:reached_target`, `:out_of_budget` or, if floats can't close the gap any further, `:out_of_precision`. The bounds hold in each case, so read `gap` to see how good the policy is known to be.
-- **A tie** is two lower bounds that are exactly equal as floats. Actions that mirror each other needn't tie, since rounding can part them, and the search may explore one more than another. With a prize in one of four boxes at even odds, the policy may check the third box first, for a lead of 9e-16.
+- **A tie** is two lower bounds that differ by no more than one step's rounding, and `action_bounds` reports them as equal. Actions that mirror each other needn't tie once the search has explored one more than another, since it's then sure of more from that one.
 - **The starting bounds** take at most `max_sweeps` passes over the model each, before the first backup. If the rewards are huge and that's too few passes, `:out_of_precision` can leave a wide gap, so raise it.
 
 ## Speed
@@ -89,6 +89,7 @@ These cover the calls that don't panic. They're proved for any model whose state
 
 ## What's only tested
 - The best value is between the bounds, each action's value is between its own, and the policy earns its lower bound. These are compared with plain, independent solvers on random problems, and with the tiger problem's published value. They're also tried with rare states and observations whose odds go down to 1e-290, with stakes to match. They hold apart from rounding, which grows with the rewards and as the discount nears 1.
+- Actions whose lower bounds differ only by rounding tie, and a real lead still wins.
 - The bounds don't cross by more than rounding, even with a huge reward elsewhere in the model.
 - The updater agrees with Bayes' rule, and a probability as small as 5e-324 isn't rounded to 0 when it's stored.
 - Odds are refused if their total is too far from 1, and a refusal names the right place.

@@ -1,6 +1,5 @@
 // Chooses an action for a belief, from the bounds that the search left.
 
-import ./core/dynamics { Prospect }
 import ./core/odds { OddsError }
 import ./core/ranking { first_highest, is_first_highest }
 import ./core/search { Bounds }
@@ -16,8 +15,8 @@ pub type Policy<State: Key + Copy + Owned + Shown, Action: Key + Copy + Owned + 
   internal max_rounding: F64,
 }
 
-// Returns the action with the highest lower bound. A tie goes to the first one declared. Only
-// equal floats tie, so rounding may choose between actions that are equally good.
+// Returns the action with the highest lower bound. A tie goes to the first one declared. A
+// bound that only rounding keeps from the highest ties with it, and is reported as equal.
 pub fn Policy.action(self, belief: [(State, F64)]) -> Action fails OddsError {
   claim if succeeds {
     any position, action in @model.actions.items {
@@ -39,7 +38,7 @@ pub fn Policy.action_bounds(self, belief: [(State, F64)]) -> List<ActionBounds<A
   }
 
   lowers = @lower_bounds(belief)
-  uppers = @bounds.upper.of_actions(@prospects(belief))
+  uppers = @bounds.upper.of_actions(@model.dynamics.prospects(@model.states.distribution(belief)))
   List.filled_by(lowers.size, i => ActionBounds {
     action: @model.actions.items[i],
     lower: lowers[i],
@@ -48,11 +47,7 @@ pub fn Policy.action_bounds(self, belief: [(State, F64)]) -> List<ActionBounds<A
 }
 
 fn Policy.lower_bounds(self, belief: [(State, F64)]) -> List<F64> {
-  @bounds.lower.of_actions(@prospects(belief))
-}
-
-fn Policy.prospects(self, belief: [(State, F64)]) -> List<Prospect> {
-  @model.dynamics.prospects(@model.states.distribution(belief))
+  @bounds.lower.for_choosing(@model.dynamics, @model.states.distribution(belief))
 }
 
 // Bounds that have met can cross by a rounding error, and the gap is then 0. A wider crossing means

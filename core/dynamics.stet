@@ -5,8 +5,11 @@ import ./odds { Chance, Distribution, mean }
 
 const smallest_float = 5e-324
 
-// A step takes fewer than ten roundings for each term, and the rest is room to spare.
-const roundings_per_term = 64.0
+// A step takes fewer roundings than this for each term.
+const roundings_per_term = 8.0
+
+// A limit that's wrongly passed is a panic, so it's this many times what's needed.
+const room_to_spare = 8.0
 
 // What one action does. Each list has an item for every state.
 pub data Effects {
@@ -36,9 +39,14 @@ pub data Branch { observation: Size, probability: F64, belief: Distribution }
 // What taking an action at some belief earns at once, and all that may follow.
 pub data Prospect { reward: F64, discount: F64, branches: List<Branch> }
 
-// Returns a generous limit on how far rounding can move a bound. A step's sums have a term for each
-// state or observation, and each may be off by the last place of the largest value. The errors of
-// later steps add up as their rewards do.
+// Returns how far rounding can move one step's value. `magnitude` is the sum of its terms without
+// their signs.
+pub fn step_rounding(terms: Int, magnitude: F64) -> F64 {
+  roundings_per_term * F64(terms) * max(magnitude * F64.epsilon(), smallest_float)
+}
+
+// Returns a generous limit on how far rounding can move a bound. A step's sums have at most a term
+// for each state or observation, and the errors of later steps add up as their rewards do.
 pub fn Dynamics.max_rounding(self) -> F64 {
   var largest_reward = 0.0
   for action in @actions {
@@ -46,8 +54,8 @@ pub fn Dynamics.max_rounding(self) -> F64 {
   }
 
   horizon = 1.0 / (1.0 - @discount)
-  last_place = max(largest_reward * horizon * F64.epsilon(), smallest_float)
-  roundings_per_term * F64(@state_count + @observation_count) * last_place * horizon
+  per_step = step_rounding(@state_count + @observation_count, largest_reward * horizon)
+  room_to_spare * per_step * horizon
 }
 
 // Returns a prospect for each action.
@@ -59,8 +67,7 @@ pub fn Dynamics.prospects(self, belief: Distribution) -> List<Prospect> {
   })
 }
 
-// The sum is exact, so the same rewards give the same total, whatever the order of the states. The
-// sums over what follows aren't, so rounding can still part actions that mirror each other.
+// The sum is exact, so the same rewards give the same total, whatever the order of the states.
 fn expected_reward(action: Effects, belief: Distribution) -> F64 {
   var total = math.ExactSum.new()
   for state in belief {

@@ -22,6 +22,12 @@ pub fn Envelope.value(self, plane: Size, state: Size) -> F64 { @by_state[state][
 
 pub fn Envelope.height(self, belief: Distribution) -> F64 { highest(@heights(belief)) }
 
+// Returns the height as it would be if no term were negative, which is the scale of its rounding.
+pub fn Envelope.magnitude(self, belief: Distribution) -> F64 {
+  plane = @highest_plane(belief)
+  belief.sum(state => state.probability * @value(plane, state.index).abs())
+}
+
 // The position holds only until the next plane is added.
 pub fn Envelope.highest_plane(self, belief: Distribution) -> Size {
   first_highest(@heights(belief))

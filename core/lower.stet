@@ -1,9 +1,9 @@
 // A value that can certainly be earned from each belief. Each plane is what some plan earns.
 
-import ./dynamics { Dynamics, Effects, Prospect }
+import ./dynamics { Dynamics, Effects, Prospect, step_rounding }
 import ./envelope { Envelope }
 import ./odds { Distribution, mean }
-import ./ranking { first_highest }
+import ./ranking { first_highest, with_ties_restored }
 import ./sweeps { Effort, bracket }
 
 pub type LowerBound { plans: Envelope }
@@ -27,6 +27,25 @@ pub fn LowerBound.at(self, belief: Distribution) -> F64 { @plans.height(belief) 
 // Returns a lower bound for each action.
 pub fn LowerBound.of_actions(self, prospects: [Prospect]) -> List<F64> {
   prospects.map(prospect => prospect.value(next => @at(next)))
+}
+
+// Returns the bounds that the policy chooses by. Actions that are equally good add up their terms
+// in different ways, so this undoes any lead that rounding alone could have given one.
+pub fn LowerBound.for_choosing(self, dynamics: Dynamics, belief: Distribution) -> List<F64> {
+  prospects = dynamics.prospects(belief)
+  with_ties_restored(@of_actions(prospects), prospects.map(prospect => @rounding(belief, prospect)))
+}
+
+// An action's bound has sums over the states now, the observations, and the states after each.
+fn LowerBound.rounding(self, belief: Distribution, prospect: Prospect) -> F64 {
+  var widest = 0, later = 0.0
+  for branch in prospect.branches {
+    widest = max(widest, branch.belief.size)
+    later += branch.probability * @plans.magnitude(branch.belief)
+  }
+
+  terms = belief.size + prospect.branches.size + widest
+  step_rounding(terms, prospect.reward.abs() + prospect.discount * later)
 }
 
 // Adds the best plan that takes one action and then follows a known plan, if that raises the bound

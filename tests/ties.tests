@@ -81,3 +81,18 @@ test "a real lead isn't taken for a tie, whatever is at stake in another action"
   policy = pomdp.solve(problem.model(), max_backups: 0, target_gap: 0.0, max_sweeps: 2000).policy
   expect policy.action(plain.numbered(safe)) == 1
 }
+
+test "states that the belief rules out don't widen a tie" {
+  model = Model<Int, Duty, Bool>.new(
+    states: List.filled_by(10_000, i => i),
+    actions: Duty.all,
+    observations: [false],
+    start: [(0, 1.0)],
+    transition: (state, _) => [(state, 1.0)],
+    observation: (_, _) => [(false, 1.0)],
+    reward: (_, duty) => if duty == :wait { 1.0 } else { 1.0 + 1e-13 },
+    discount: 0.5,
+  )
+
+  expect pomdp.solve(model, max_backups: 0).policy.action([(0, 1.0)]) == :listen
+}
