@@ -114,3 +114,29 @@ test "the updater agrees with Bayes' rule on full tables" (seed: u32) {
     expect updater.belief() == possible.map(((state, _)) => (state, updater.probability(state)))
   }
 }
+
+// A sound machine is quiet twice as often as a cracked one, and only a cracked one can leak.
+test "after a long quiet spell and a restart, a leak is still possible" {
+  model = Model<Bool, Char, Char>.new(
+    states: [false, true],
+    actions: ['a'],
+    observations: ['.', '~', '!'],
+    start: [(false, 0.5), (true, 0.5)],
+    transition: (is_cracked, _) => [(is_cracked, 1.0)],
+    observation: (is_cracked, _) => if is_cracked {
+      [('.', 0.4), ('~', 0.5), ('!', 0.1)]
+    } else {
+      [('.', 0.8), ('~', 0.2)]
+    },
+    reward: (_, _) => 0.0,
+    discount: 0.5,
+  )
+
+  var running = Updater(model)
+  for _ in 0..1100 { running.update('a', '.') }
+
+  var restarted = Updater(model)
+  restarted.set_belief(running.belief())
+  expect restarted.update('a', '!') succeeds
+  expect restarted.belief() == [(true, 1.0)]
+}
