@@ -1,5 +1,5 @@
 // Rules that span several calls, or every model. This file is only here for its proofs.
-import ./core/odds { is_possible }
+import ./core/odds { OddsError, is_possible }
 import ./core/ranking { is_first_highest }
 import ./model { Model }
 import ./policy { ActionBounds, Policy }
@@ -72,4 +72,18 @@ pub fn Description.observe(self, belief: [(Int, F64)], action: Int, observation:
   updater.set_belief(belief)
   updater.update(action, observation) catch :impossible_observation { return false }
   true
+}
+
+// Saving a belief and setting it again, as after a restart, leaves the same states possible.
+pub fn restart(running: Updater<Int, Int, Int>) -> Updater<Int, Int, Int> {
+  claim succeeds or fails OddsError.bad_total(_)
+  claim if succeeds {
+    every state: Int {
+      (result.probability(state) > 0.0) == (running.probability(state) > 0.0)
+    }
+  }
+
+  var restarted = copy running
+  restarted.set_belief(running.belief())
+  restarted
 }

@@ -1,7 +1,7 @@
 // Keeps the user's belief up to date as they act and observe.
 
 import ./core/belief { Belief }
-import ./core/odds { OddsError, includes, is_possible }
+import ./core/odds { OddsError, includes, is_possible, is_well_formed }
 import ./model { Model }
 
 pub type UpdateError = impossible_observation | undeclared_action | undeclared_observation
@@ -40,6 +40,12 @@ pub fn Updater.belief(self) -> List<(State, F64)> {
     result.any(entry => entry.0 == state) == @current.shares.has(position)
   }
 
+  // Whoever reads the list back finds the same states possible.
+  claim is_well_formed(result, @model.states.items)
+  claim every position, state in @model.states.items {
+    is_possible(result, state) == @current.shares.has(position)
+  }
+
   @current.shares
     .map((state, share) => (state, share.float()))
     .sorted_by(((state, _)) => state)
@@ -48,6 +54,8 @@ pub fn Updater.belief(self) -> List<(State, F64)> {
 
 // Returns 0 for a state that wasn't declared.
 pub fn Updater.probability(self, state: State) -> F64 {
+  claim (result > 0.0) == (@model.states.position(state) is some(at) and @current.shares.has(at))
+
   position = @model.states.position(state) else return 0.0
   share = @current.shares.get(position) else return 0.0
   share.float()
