@@ -20,6 +20,6 @@
 - A reward is refused if earning it forever would come to more than 1e300 either way.
 - A reward is earned when the action is taken, so the first one isn't discounted.
 - An undeclared action or observation gets its own failure from `update`, and leaves the belief unchanged. An undeclared state has a probability of 0.
-- `belief()` lists each state that's still possible, in the order declared. One that's too unlikely for a float shows as 0, and the updater still remembers its odds. Passing that list to `set_belief` does rule it out.
+- `belief()` lists each state that's still possible, in the order declared. One that's too unlikely for a float shows as 5e-324, the smallest float, and the updater still remembers its odds. Passing that list to `set_belief` keeps the state possible, at 5e-324.
 - If rounding puts an upper bound below its lower bound, the two are reported as equal.
 - The same model and limits always give the same solution.

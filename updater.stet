@@ -52,7 +52,7 @@ pub fn Updater.belief(self) -> List<(State, F64)> {
     .map(((state, probability)) => (@model.states.items[state], probability))
 }
 
-// Returns 0 for a state that wasn't declared.
+// Returns 0 only for a state that's ruled out, or that wasn't declared.
 pub fn Updater.probability(self, state: State) -> F64 {
   claim (result > 0.0) == (@model.states.position(state) is some(at) and @current.shares.has(at))
 

@@ -2,8 +2,7 @@
 
 import math
 import ./odds { Chance, Distribution, mean }
-
-const smallest_float = 5e-324
+import ./weight { smallest_float }
 
 // A step takes fewer roundings than this for each term.
 const roundings_per_term = 8.0

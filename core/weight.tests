@@ -10,7 +10,7 @@ test "a weight far below the smallest float is kept exactly" {
   smallest = Weight(5e-324)
   var tiny = smallest
   for _ in 0..30 { tiny = tiny.times(tiny) }
-  expect tiny.float() == 0.0
+  expect tiny.float() == 5e-324
   expect tiny.plus(tiny).over(tiny).float() == 2.0
   expect tiny.plus(Weight(0.3)).float() == 0.3
 }

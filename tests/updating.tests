@@ -41,7 +41,7 @@ test "the belief can be replaced, but only by a distribution" {
 test "thousands of hints are undone by as many for the other side" {
   var updater = Updater(tiger.model())
   for _ in 0..3000 { updater.update(:listen, :left) }
-  expect updater.probability(:right) == 0.0
+  expect updater.probability(:right) == 5e-324
   for _ in 0..3000 { updater.update(:listen, :right) }
   expect updater.probability(:right).is_near(0.5, 1e-9)
 }
@@ -87,12 +87,13 @@ test "the smallest odds keep an observation possible, wherever they're given" {
   expect updater.belief() == [(true, 1.0)]
 }
 
-test "a state that shows as 0 is still listed, until that list is set as the belief" {
+test "a state that's too unlikely for a float shows as the smallest, and survives being set" {
   var updater = Updater(tiger.model())
   for _ in 0..3000 { updater.update(:listen, :left) }
-  expect updater.belief() == [(:left, 1.0), (:right, 0.0)]
+  expect updater.belief() == [(:left, 1.0), (:right, 5e-324)]
   updater.set_belief(updater.belief())
-  expect updater.belief() == [(:left, 1.0)]
+  expect updater.belief() == [(:left, 1.0), (:right, 5e-324)]
+  expect pomdp.solve(tiger.model(), max_backups: 100).policy.action(updater.belief()) == :open_right
 }
 
 test "the updater agrees with Bayes' rule on full tables" (seed: u32) {
