@@ -1,30 +1,39 @@
-// Checks that a large, sparse model with many observations is solved in time that follows its size.
+// Checks that a large, sparse model with many observations takes time in line with its size, in
+// each call that a user can make.
 import pomdp { Model }
 
-const places = 300_000
+const state_count = 300_000
 
 // This is many times what's needed, and far less than visiting every state for each observation.
 const time_limit = 20s
 
-// A cart starts anywhere on a ring, moves one or two places at a time, and sees where it is.
-fn ring() -> Model<Int, Int, Int> {
-  all_places = List.filled_by(places, place => place)
+// A cart starts anywhere on a ring, and moves one or two places at a time. It sees which stretch of
+// the ring it's in, but not where in that stretch.
+fn ring(stretch: Int) -> Model<Int, Int, Int> {
+  places = List.filled_by(state_count, place => place)
   Model.new(
-    states: all_places,
+    states: places,
     actions: [1, 2],
-    observations: all_places,
-    start: all_places.map(place => (place, 1.0 / F64(places))),
-    transition: (place, step) => [((place + step) % places, 1.0)],
-    observation: (place, _) => [(place, 1.0)],
+    observations: places[..state_count / stretch],
+    start: places.map(place => (place, 1.0 / F64(state_count))),
+    transition: (place, step) => [((place + step) % state_count, 1.0)],
+    observation: (place, _) => [(place / stretch, 1.0)],
     reward: (place, step) => F64((place * place + step) % 7),
     discount: 0.5,
   )
 }
 
-fn main() -> u8 {
+fn is_quick(stretch: Int) -> Bool {
   began = Clock.monotonic()
-  solution = pomdp.solve(ring(), max_backups: 5, target_gap: 0.0, max_sweeps: 10)
+  solution = pomdp.solve(ring(stretch), max_backups: 5, target_gap: 0.0, max_sweeps: 10)
+  var updater = solution.updater
+  bounds = solution.policy.action_bounds(updater.belief())
+  updater.update(solution.policy.action(updater.belief()), 7)
   took = Clock.monotonic() - began
-  Console.print("{solution.lower} to {solution.upper}, in {took}")
-  if solution.backups == 5 and took < time_limit { 0 } else { 1 }
+  Console.print("Stretches of {stretch}: {bounds}, in {took}")
+  solution.backups == 5 and updater.belief().size == stretch and took < time_limit
+}
+
+fn main() -> u8 {
+  if is_quick(stretch: 3) and is_quick(stretch: 1) { 0 } else { 1 }
 }
