@@ -70,13 +70,21 @@ fn informed_step(dynamics: Dynamics, values: [F64]) -> List<F64> {
 }
 
 pub fn UpperBound.at(self, belief: Distribution) -> F64 {
+  min(mean(belief, @corners) - @dip(belief), @ceiling.height(belief))
+}
+
+// Returns the deepest dip that any point gives the belief.
+fn UpperBound.dip(self, belief: Distribution) -> F64 {
+  // This is asked after every observation, and `shares` takes time for every state in the model.
+  if belief.all(state => @points[state.index].is_empty()) { return 0.0 }
+
   shares = @shares_by_state(belief)
   var deepest = 0.0
   for state in belief {
     for point in @points[state.index] { deepest = point.deepen(deepest, shares) }
   }
 
-  min(mean(belief, @corners) - deepest, @ceiling.height(belief))
+  deepest
 }
 
 fn UpperBound.shares_by_state(self, belief: Distribution) -> List<F64> {
