@@ -77,10 +77,11 @@ The method is heuristic search value iteration. Later backups cost more than ear
 ## What's proved
 These cover the calls that don't panic. They're proved for any model whose states, actions and observations are Ints. Other types run the same generic code, but the package's proofs don't cover yours.
 - **The limits.** The search ends. It works on each bound exactly as many times as the backups it reports, and that's within the budget. Each starting bound takes at most `max_sweeps` passes.
-- **The report.** `gap` is `upper` minus `lower`, and isn't negative. It isn't above the target after `:reached_target`, and the whole budget was spent after `:out_of_budget`. Whether the bounds are right is only tested.
-- **The choice.** No action has a higher lower bound than the policy's choice, as `action_bounds` reports them, and no action declared before it has one as high.
+- **The report.** `lower` and `upper` are the bounds that the search left at the starting belief, with `upper` raised to `lower` if they crossed. `gap` is their difference, and isn't negative. The reason is `:reached_target` exactly when the gap is within the target. The whole budget was spent after `:out_of_budget`, and the last backup reported no gain after `:out_of_precision`. Whether the bounds are right is only tested.
+- **The choice.** No action has a higher lower bound than the policy's choice, as `action_bounds` reports them, and no action declared before it has one as high. Every action is reported. Working out those bounds, and which of them count as equal, is only tested.
 - **Impossible observations.** A declared action and observation are refused as impossible exactly when no state in the belief can lead to that observation. This goes by the odds that you wrote, where anything above 0 is possible. A belief keeps exactly the states that are still possible, from the start, after `set_belief` and after each update. Each of them is reported with a probability above 0, so passing `belief()` to `set_belief` loses none. The probabilities are otherwise only tested.
 - **Failures change nothing.** An `update` or a `set_belief` that fails leaves the belief as it was.
+- **Bad beliefs.** The policy and `set_belief` refuse a belief with an undeclared state, or a negative or NaN probability. The only other refusal is for its total, and that check is only tested.
 - **Bad models.** A model is refused for an empty list, a repeated or undeclared item, a negative or NaN probability, a bad discount or a reward that can't be added up. The only other refusal is for the total of some odds, and that check is only tested. An accepted model keeps your rewards and discount exactly.
 
 ## What's checked at run time

@@ -1,6 +1,6 @@
 // Chooses an action for a belief, from the bounds that the search left.
 
-import ./core/odds { OddsError }
+import ./core/odds { OddsError, is_well_formed }
 import ./core/ranking { first_highest, is_first_highest }
 import ./core/search { Bounds }
 import ./model { Model }
@@ -18,6 +18,8 @@ pub type Policy<State: Key + Copy + Owned + Shown, Action: Key + Copy + Owned + 
 // Returns the action with the highest lower bound. A tie goes to the first one declared. A
 // bound that only rounding keeps from the highest ties with it, and is reported as equal.
 pub fn Policy.action(self, belief: [(State, F64)]) -> Action fails OddsError {
+  claim if succeeds { @is_belief(belief) }
+  claim if @is_belief(belief) { succeeds or fails OddsError.bad_total(_) }
   claim if succeeds {
     any position, action in @model.actions.items {
       identical(action, result) and is_first_highest(@lower_bounds(belief), position)
@@ -30,6 +32,11 @@ pub fn Policy.action(self, belief: [(State, F64)]) -> Action fails OddsError {
 // Returns the bounds for every action, in the order they were declared.
 pub fn Policy.action_bounds(self, belief: [(State, F64)]) -> List<ActionBounds<Action>>
     fails OddsError {
+  claim if succeeds {
+    @is_belief(belief) and result.size == @model.dynamics.actions.size
+  }
+
+  claim if @is_belief(belief) { succeeds or fails OddsError.bad_total(_) }
   claim if succeeds {
     result.size == @lower_bounds(belief).size and every position, bounds in result {
       identical(bounds.lower, @lower_bounds(belief)[position])
@@ -44,6 +51,10 @@ pub fn Policy.action_bounds(self, belief: [(State, F64)]) -> List<ActionBounds<A
     lower: lowers[i],
     upper: uncrossed(uppers[i], lowers[i], @max_rounding),
   })
+}
+
+spec fn Policy.is_belief(self, odds: [(State, F64)]) -> Bool {
+  is_well_formed(odds, @model.states.items)
 }
 
 fn Policy.lower_bounds(self, belief: [(State, F64)]) -> List<F64> {

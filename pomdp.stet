@@ -66,6 +66,12 @@ pub fn solve<State: Key + Copy + Owned + Shown, Action: Key + Copy + Owned + Sho
   claim if result.stop_reason == :out_of_budget { result.backups == max_backups }
   claim not result.upper < result.lower and identical(result.gap, result.upper - result.lower)
   claim if result.stop_reason == :reached_target { not result.gap > target_gap }
+  claim if result.gap <= target_gap { result.stop_reason == :reached_target }
+
+  // The bounds that are reported are the policy's own, at the start.
+  spec own = result.policy.bounds
+  claim identical(result.lower, own.lower.at(model.dynamics.start))
+  claim identical(result.upper, max(own.upper.at(model.dynamics.start), result.lower))
   claim identical(result.updater, Updater.new(model)) and identical(result.policy.model, model)
 
   search.Outcome { bounds, backups, stop_reason } =
@@ -74,6 +80,7 @@ pub fn solve<State: Key + Copy + Owned + Shown, Action: Key + Copy + Owned + Sho
   max_rounding = model.dynamics.max_rounding()
   lower = bounds.lower.at(model.dynamics.start)
   upper = uncrossed(bounds.upper.at(model.dynamics.start), lower, max_rounding)
+  proof uncrossing_keeps_verdict(bounds.upper.at(model.dynamics.start), lower, target_gap)
   Solution {
     policy: Policy { model, bounds: Frozen.of(bounds), max_rounding },
     updater: Updater.new(model),
@@ -83,4 +90,10 @@ pub fn solve<State: Key + Copy + Owned + Shown, Action: Key + Copy + Owned + Sho
     backups,
     stop_reason,
   }
+}
+
+// The search compares the target with the gap before it's uncrossed, and `solve` reports it after.
+proof fn uncrossing_keeps_verdict(upper: F64, lower: F64, target: Gap) {
+  claim if upper - lower <= target { not max(upper, lower) - lower > target }
+  claim if max(upper, lower) - lower <= target { upper - lower <= target }
 }

@@ -66,9 +66,8 @@ pub fn Updater.update(edit self, action: Action, observation: Observation) fails
   claim if fails { identical(self, old self) }
   claim fails :impossible_observation == (old self).rules_out(action, observation)
   claim fails :undeclared_action == ((old self).model.actions.position(action) is none)
-  claim if fails :undeclared_observation {
-    (old self).model.observations.position(observation) is none
-  }
+  claim fails :undeclared_observation
+    == (@model.actions.items.has(action) and not @model.observations.items.has(observation))
 
   // A state is ruled out only by the model, and never by how unlikely it has become.
   claim identical(@model, old @model)
@@ -85,6 +84,8 @@ pub fn Updater.update(edit self, action: Action, observation: Observation) fails
 
 // Replaces the belief, as after a restart or news from outside the model.
 pub fn Updater.set_belief(edit self, belief: [(State, F64)]) fails OddsError {
+  claim if succeeds { is_well_formed(belief, @model.states.items) }
+  claim if is_well_formed(belief, @model.states.items) { succeeds or fails OddsError.bad_total(_) }
   claim if fails { identical(self, old self) }
   claim identical(@model, old @model)
   claim if succeeds {

@@ -41,7 +41,8 @@ pub fn run(
   claim LowerBound.new.calls.size == 1 and UpperBound.new.calls.size == 1
   claim before bracket(_, _, allowed, _) { allowed.max_sweeps == max_sweeps }
   claim if result.stop_reason == :out_of_budget { result.backups == max_backups }
-  claim if result.stop_reason == :reached_target { result.bounds.gap(dynamics.start) <= target_gap }
+  claim if result.stop_reason == :out_of_precision { last Bounds.back_up returned false }
+  claim (result.stop_reason == :reached_target) == (result.bounds.gap(dynamics.start) <= target_gap)
 
   effort = Effort { tolerance: sweep_aim * target_gap, max_sweeps }
   var bounds = Bounds { lower: LowerBound(dynamics, effort), upper: UpperBound(dynamics, effort) }
