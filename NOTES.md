@@ -4,6 +4,7 @@
 - **What is an action's lower bound?** Here it's the action's expected reward now, plus the discounted lower bound at each belief that it may lead to. So every action has one at every belief, even an action that the search never preferred.
 - **What is a tie?** Here a lower bound ties with the highest if one step's rounding could be all that parts them, and it's then reported as equal. That's about 2e-15 of the size of the terms that make up the bound, for each state and observation that's possible in that step, by whichever of the two actions rounds less. A real lead that small is lost. The alternative is to compare floats exactly, and let rounding choose between equal actions. Of two actions that mirror each other, the later one still wins if the search has raised its bound further. Calling those a tie too would take a tolerance as wide as the gap.
 - **What counts as a backup?** Here it's one update of both bounds at one belief. Working out the starting bounds, before any belief is explored, isn't counted, and has a limit of its own.
+- **How much work may go into the starting bounds?** Here it's 1,000 passes by default, whatever the discount. From about 0.99 that can leave a wide gap, as README.md describes. The alternative is a default that grows with the discount and the rewards, which would make the time before the first backup hard to foresee.
 - **Where is the gap measured?** Here it's at the starting belief.
 
 ## Rules that must always hold

@@ -63,7 +63,7 @@ demo/main.stet plans the upkeep of a machine, and handles an impossible observat
 - **`transition` and `reward`** are given the state in which the action is taken, and **`observation`** the state in which it ends. If a reward depends on the next state, give its average.
 - **A backup** updates both bounds at one belief. `solve` stops with `:reached_target`, `:out_of_budget` or, if floats can't close the gap any further, `:out_of_precision`. The bounds hold in each case, so read `gap` to see how good the policy is known to be.
 - **A tie** is two lower bounds that differ by no more than one step's rounding, and `action_bounds` reports them as equal. Actions that mirror each other needn't tie once the search has explored one more than another, since it's then sure of more from that one.
-- **The starting bounds** take at most `max_sweeps` passes over the model each, before the first backup. If the rewards are huge and that's too few passes, `:out_of_precision` can leave a wide gap, so raise it.
+- **The starting bounds** take at most `max_sweeps` passes over the model each, before the first backup. If that's too few, a large reward anywhere in the model loosens them in every state, and backups may barely mend that. At a discount of 0.99, a reward of 1e9 in a state that can't be reached left a gap of 2e6 after 10,000 backups, and 10,000 passes closed it. So raise `max_sweeps` if the gap stays wide, whether the reason is `:out_of_budget` or `:out_of_precision`.
 
 ## Speed
 The method is heuristic search value iteration. Later backups cost more than early ones, and each may keep a float for every state. The upper bound usually settles last, so a policy is often better than its gap suggests. On RockSample(7, 8), with 12,545 states and 13 actions, one core gave these results:
