@@ -1,26 +1,33 @@
 # Notes
 
 ## Open questions
-- **What is an action's lower bound?** Here it's the action's expected reward now, plus the discounted lower bound at each belief that it may lead to. So every action has one at every belief, even an action that the search never preferred.
-- **What is a tie?** Here a lower bound ties with the highest if one step's rounding could be all that parts them, and it's then reported as equal. That's about 2e-15 of the size of the terms that make up the bound, for each state and observation that's possible in that step, by whichever of the two actions rounds less. A real lead that small is lost. The alternative is to compare floats exactly, and let rounding choose between equal actions. Of two actions that mirror each other, the later one still wins if the search has raised its bound further. Calling those a tie too would take a tolerance as wide as the gap.
-- **What counts as a backup?** Here it's one update of both bounds at one belief. Working out the starting bounds, before any belief is explored, isn't counted, and has a limit of its own.
-- **How much work may go into the starting bounds?** Here it's 1,000 passes by default, whatever the discount. From about 0.99 that can leave a wide gap, as README.md describes. The alternative is a default that grows with the discount and the rewards, which would make the time before the first backup hard to foresee.
-- **Where is the gap measured?** Here it's at the starting belief.
+- **May solving change in the last digit, for odds that list one item three or more times?** Its chances used to be added in the order listed, so reordering them could change the sum by a rounding. The ticket wants both that the order is no difference and that solving gives the same answers as before, and for these odds it can't have both. Here the sum is exact, so the order never matters, and only such a model may solve a little differently than it did. The alternative is to refuse a saved policy when those entries are reordered.
 
 ## Rules that must always hold
-1. The best value that any policy could earn is between the two bounds, apart from rounding. So is each action's value between its own, however rare the events that decide it.
-2. Following the policy earns at least the lower bound, on average.
+1. The best value that any policy could earn is between the two bounds, apart from rounding. So is each action's value between its own, however rare the events that decide it. That's still so after any loading and going on.
+2. Following the policy earns at least the lower bound, on average, after any loading and going on too.
 3. The policy picks the action with the highest lower bound, and a tie goes to the first one declared.
 4. An observation is reported as impossible exactly when the model rules it out, and then my belief is unchanged.
-5. The solver never makes more backups than I allowed, nor more sweeps.
+5. The solver never makes more backups than I allowed, nor more sweeps. Going on counts that call's backups alone, and makes no sweeps. Loading makes neither.
 6. A model that makes no sense is refused, and I'm told where it's wrong.
+7. A saved policy or belief comes back exactly as it was, or is refused. A refusal leaves my belief unchanged.
+8. Going on never loosens any action's bounds at any belief, apart from rounding, and the policy that I gave it stays as it was.
 
 ## Other rules
-- Odds have to add up to 1 to within 0.00001, and are then scaled to 1. An item that's listed twice gets the sum of its chances.
+- An action's lower bound looks one step ahead. It's the action's expected reward now, plus the discounted lower bound at each belief that it may lead to. So every action has one at every belief.
+- A lower bound ties with the highest if one step's rounding could be all that parts them. That's about 2e-15 of the size of the terms that make up the bound, for each state and observation that's possible in that step, by whichever of the two actions rounds less. Actions that mirror each other get no more allowance.
+- Sweeps aren't backups, and have a limit of their own. It's 1,000 by default, whatever the discount.
+- Solving measures its gap at the starting belief. Going on measures it at the belief that I give, or else at the starting belief of the model that the policy was solved or loaded with. Giving a belief doesn't change that default for later calls.
+- Odds have to add up to 1 to within 0.00001, and are then scaled to 1. An item that's listed more than once gets the sum of its chances, whatever their order.
 - A model needs at least one state, action and observation, none of them repeated, and a discount of at least 0 and below 1.
 - A reward is refused if earning it forever would come to more than 1e300 either way.
 - A reward is earned when the action is taken, so the first one isn't discounted.
 - An undeclared action or observation gets its own failure from `update`, and leaves the belief unchanged. An undeclared state has a probability of 0.
 - `belief()` lists each state that's still possible, in the order declared. One that's too unlikely for a float shows as 5e-324, the smallest float, and the updater still remembers its odds. Passing that list to `set_belief` keeps the state possible, at 5e-324.
 - If rounding puts an upper bound below its lower bound, the two are reported as equal.
-- The same model and limits always give the same solution.
+- The same calls always give the same solution, with or without saving and loading between them. Two calls needn't match one call with both budgets.
+- A policy loads only with the same model. The refusal names the first that differs of the states, actions, observations, discount, transition odds, observation odds and rewards. The starting belief may differ.
+- States, actions and observations are the same if they print the same, in the same order. Numbers are compared exactly, as the model keeps them, so odds are compared after scaling. 0 and -0 are the same number.
+- A belief is restored into any updater with the same states.
+- Bytes that are empty, cut short, extended, changed in any one byte or of the other kind are refused as damaged, before any model is compared.
+- Going on refuses a bad belief as the policy does, even with a budget of 0. An empty list is a bad belief, and doesn't stand for the start.
