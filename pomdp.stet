@@ -4,7 +4,7 @@
 pub module
 
 import ./core/lower { LowerBound }
-import ./core/odds
+import ./core/odds { Distribution }
 import ./core/search
 import ./core/sweeps
 import ./core/upper { UpperBound }
@@ -31,10 +31,10 @@ pub type StopReason = search.StopReason
 
 pub data Solution<State: Key + Copy + Owned + Shown, Action: Key + Copy + Owned + Shown, Observation: Key + Copy + Owned + Shown> {
   policy: Policy<State, Action, Observation>,
-  // This is at the starting belief.
+  // This is at the belief that was searched from, which for `solve` is the starting belief.
   updater: Updater<State, Action, Observation>,
-  // From the starting belief, the policy earns at least `lower` on average, and no policy earns
-  // more than `upper`.
+  // From that belief, the policy earns at least `lower` on average, and no policy earns more
+  // than `upper`.
   lower: F64,
   upper: F64,
   // `upper` minus `lower`, which is the most that a better policy could gain.
@@ -74,16 +74,45 @@ pub fn solve<State: Key + Copy + Owned + Shown, Action: Key + Copy + Owned + Sho
   claim identical(result.upper, max(own.upper.at(model.dynamics.start), result.lower))
   claim identical(result.updater, Updater.new(model)) and identical(result.policy.model, model)
 
-  search.Outcome { bounds, backups, stop_reason } =
-    search.run(model.dynamics.value, max_backups, target_gap, max_sweeps)
+  outcome = search.run(model.dynamics.value, max_backups, target_gap, max_sweeps)
+  proof uncrossing_keeps_verdict(
+    outcome.bounds.upper.at(model.dynamics.start),
+    outcome.bounds.lower.at(model.dynamics.start),
+    target_gap,
+  )
+  report(model, model.dynamics.start, outcome)
+}
 
+// Goes on from a policy's bounds, until the gap at `belief` is at most `target_gap`, or until this
+// call has made `max_backups` backups. It makes no sweeps, and the given policy stays as it was.
+//
+// With no belief, it searches from the starting belief of the model that the policy was solved or
+// loaded with, whatever belief an earlier call was given.
+pub fn resume<State: Key + Copy + Owned + Shown, Action: Key + Copy + Owned + Shown, Observation: Key + Copy + Owned + Shown>(
+  policy: Policy<State, Action, Observation>,
+  max_backups: Size,
+  target_gap: Gap = 0.001,
+  belief: [(State, F64)]? = none,
+) -> Solution<State, Action, Observation> fails OddsError {
+  model = policy.model
+  root = if belief is some(odds) { model.states.distribution(odds) } else { model.dynamics.start }
+  outcome = search.tighten(policy.bounds, model.dynamics.value, root, max_backups, target_gap)
+  report(model, root, outcome)
+}
+
+// Returns the solution that a search from `root` has left.
+fn report<State: Key + Copy + Owned + Shown, Action: Key + Copy + Owned + Shown, Observation: Key + Copy + Owned + Shown>(
+  model: Model<State, Action, Observation>,
+  root: Distribution,
+  outcome: search.Outcome,
+) -> Solution<State, Action, Observation> {
+  search.Outcome { bounds, backups, stop_reason } = outcome
   max_rounding = model.dynamics.max_rounding()
-  lower = bounds.lower.at(model.dynamics.start)
-  upper = uncrossed(bounds.upper.at(model.dynamics.start), lower, max_rounding)
-  proof uncrossing_keeps_verdict(bounds.upper.at(model.dynamics.start), lower, target_gap)
+  lower = bounds.lower.at(root)
+  upper = uncrossed(bounds.upper.at(root), lower, max_rounding)
   Solution {
-    policy: Policy { model, bounds: Frozen.of(bounds), max_rounding },
-    updater: Updater.new(model),
+    policy: Policy { model, bounds, max_rounding },
+    updater: Updater.at(model, root),
     lower,
     upper,
     gap: upper - lower,

@@ -1,7 +1,7 @@
 // Keeps the user's belief up to date as they act and observe.
 
 import ./core/belief { Belief }
-import ./core/odds { OddsError, includes, is_possible, is_well_formed }
+import ./core/odds { Distribution, OddsError, includes, is_possible, is_well_formed }
 import ./model { Model }
 
 pub type UpdateError = impossible_observation | undeclared_action | undeclared_observation
@@ -31,7 +31,17 @@ pub fn Updater.new(
     result.current.shares.has(state) == includes(model.dynamics.start, state)
   }
 
-  Updater { current: Belief(model.dynamics.start), model }
+  Updater.at(model, model.dynamics.start)
+}
+
+internal fn Updater.at(
+  take model: Model<State, Action, Observation>,
+  belief: Distribution,
+) -> Updater<State, Action, Observation> {
+  claim identical(result.model, model)
+  claim every state: Size { result.current.shares.has(state) == includes(belief, state) }
+
+  Updater { current: Belief(belief), model }
 }
 
 // Returns the odds of each state that's still possible, in the order they were declared.

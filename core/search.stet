@@ -1,5 +1,5 @@
-// Explores the beliefs that can be reached from the start, and tightens both bounds at them. This
-// is heuristic search value iteration (Smith and Simmons, 2005).
+// Explores the beliefs that can be reached from a root belief, and tightens both bounds at them.
+// This is heuristic search value iteration (Smith and Simmons, 2005).
 
 import ./dynamics { Dynamics }
 import ./lower { LowerBound }
@@ -25,8 +25,9 @@ pub type StopReason =
 
 pub data Bounds { lower: LowerBound, upper: UpperBound }
 
-pub data Outcome { bounds: Bounds, backups: Size, stop_reason: StopReason }
+pub data Outcome { bounds: Frozen<Bounds>, backups: Size, stop_reason: StopReason }
 
+// Works out the starting bounds, and tightens them from the starting belief.
 pub fn run(
   dynamics: Dynamics,
   max_backups: Size,
@@ -45,12 +46,23 @@ pub fn run(
   claim (result.stop_reason == :reached_target) == (result.bounds.gap(dynamics.start) <= target_gap)
 
   effort = Effort { tolerance: sweep_aim * target_gap, max_sweeps }
-  var bounds = Bounds { lower: LowerBound(dynamics, effort), upper: UpperBound(dynamics, effort) }
+  bounds = Bounds { lower: LowerBound(dynamics, effort), upper: UpperBound(dynamics, effort) }
+  tighten(Frozen.of(bounds), dynamics, dynamics.start, max_backups, target_gap)
+}
+
+// Narrows the gap at `root`. If a policy shares the bounds, the first backup copies them.
+pub fn tighten(
+  take bounds: Frozen<Bounds>,
+  dynamics: Dynamics,
+  root: Distribution,
+  max_backups: Size,
+  target_gap: Gap,
+) -> Outcome {
   var backups = 0, is_improving = true
   loop {
     decreases max_backups - backups
 
-    gap = bounds.gap(dynamics.start)
+    gap = bounds.gap(root)
     if gap <= target_gap {
       return Outcome { bounds, backups, stop_reason: :reached_target }
     }
@@ -64,10 +76,10 @@ pub fn run(
       return Outcome { bounds, backups, stop_reason: :out_of_precision }
     }
 
-    path = bounds.explore(dynamics, max(trial_aim * gap, target_gap), max_backups - backups)
+    path = bounds.explore(dynamics, root, max(trial_aim * gap, target_gap), max_backups - backups)
     is_improving = false
     for belief in reverse path {
-      if bounds.back_up(dynamics, belief) { is_improving = true }
+      if bounds.edit_value(own => own.back_up(dynamics, belief)) { is_improving = true }
       backups += 1
     }
   }
@@ -75,15 +87,21 @@ pub fn run(
 
 fn Bounds.gap(self, belief: Distribution) -> F64 { @upper.at(belief) - @lower.at(belief) }
 
-// Returns a path of beliefs from the start. It follows the most promising action and then the
-// observation that adds most to the gap, until what's left couldn't keep the start's gap above
+// Returns a path of beliefs from the root. It follows the most promising action and then the
+// observation that adds most to the gap, until what's left couldn't keep the root's gap above
 // `aim`.
-fn Bounds.explore(self, dynamics: Dynamics, aim: F64, max_size: Size) -> List<Distribution> {
+fn Bounds.explore(
+  self,
+  dynamics: Dynamics,
+  root: Distribution,
+  aim: F64,
+  max_size: Size,
+) -> List<Distribution> {
   require max_size >= 1
 
   claim 1 <= result.size <= max_size
 
-  var path: List<Distribution> = [dynamics.start], allowed_gap = aim
+  var path: List<Distribution> = [root], allowed_gap = aim
   while path.size < max_size {
     allowed_gap /= dynamics.discount
     prospects = dynamics.prospects(path[path.size - 1])

@@ -29,6 +29,17 @@ test "each bound shows exactly as many sweeps and backups as were allowed" {
   expect solution.backups == max_backups and solution.stop_reason == :out_of_budget
 }
 
+test "going on shows exactly as many more backups as were allowed, and no sweeps" {
+  (first, second) = (each(0, 3), each(0, 1, 2, 7))
+  unsure: List<(Int, F64)> = [(0, 0.5), (1, 0.5)]
+  policy = pomdp.solve(standstill(unsure), first, 0.0, max_sweeps: 2).policy
+  solution = pomdp.resume(policy, second, target_gap: 0.0)
+  distance = 2.0 * 0.5.powi(2 + first + second)
+  expect (solution.lower / distance).is_near(-1.0, 1e-9)
+  expect (solution.upper / distance).is_near(1.0, 1e-9)
+  expect solution.backups == second and solution.stop_reason == :out_of_budget
+}
+
 test "1,000 sweeps are allowed by default" {
   solution = pomdp.solve(standstill([(0, 1.0)], discount: 0.999), max_backups: 0)
   expect solution.upper.is_near(1000.0 * 0.999.powi(1000), 1e-6)
