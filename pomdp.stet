@@ -10,6 +10,7 @@ import ./core/sweeps
 import ./core/upper { UpperBound }
 import ./model
 import ./policy { uncrossed }
+import ./saving
 import ./updater
 
 pub type Model<State, Action, Observation> = model.Model<State, Action, Observation>
@@ -24,6 +25,9 @@ pub type UpdateError = updater.UpdateError
 
 pub type Policy<State, Action, Observation> = policy.Policy<State, Action, Observation>
 pub type ActionBounds<Action> = policy.ActionBounds<Action>
+
+pub type LoadError = saving.LoadError
+pub type Difference = saving.Difference
 
 pub type Gap = search.Gap
 pub type SweepLimit = sweeps.SweepLimit

@@ -1,8 +1,12 @@
 // Keeps the user's belief up to date as they act and observe.
 
+import bytes { Bytes }
 import ./core/belief { Belief }
+import ./core/fingerprint { Digest }
 import ./core/odds { Distribution, OddsError, includes, is_possible, is_well_formed }
+import ./core/sealing
 import ./model { Model }
+import ./saving { LoadError }
 
 pub type UpdateError = impossible_observation | undeclared_action | undeclared_observation
 
@@ -92,7 +96,7 @@ pub fn Updater.update(edit self, action: Action, observation: Observation) fails
   @current = @current.after(@model.dynamics.actions[taken], seen) else fail :impossible_observation
 }
 
-// Replaces the belief, as after a restart or news from outside the model.
+// Replaces the belief, as after news from outside the model.
 pub fn Updater.set_belief(edit self, belief: [(State, F64)]) fails OddsError {
   claim if succeeds { is_well_formed(belief, @model.states.items) }
   claim if is_well_formed(belief, @model.states.items) { succeeds or fails OddsError.bad_total(_) }
@@ -105,6 +109,22 @@ pub fn Updater.set_belief(edit self, belief: [(State, F64)]) fails OddsError {
   }
 
   @current = Belief(@model.states.distribution(belief))
+}
+
+data SavedBelief is Bytes { states: Digest, belief: Belief }
+
+// Returns the belief as bytes, with its exact odds, even those too small for a float.
+pub fn Updater.save_belief(self) -> List<u8> {
+  saved = SavedBelief { states: fingerprint.of_names(@model.states.items), belief: @current }
+  sealing.seal(:belief, saved)
+}
+
+// Replaces the belief with one from `save_belief`. Only the model's states have to be the same. A
+// failure leaves the belief unchanged.
+pub fn Updater.restore_belief(edit self, saved: [u8]) fails LoadError {
+  SavedBelief { states, belief } = sealing.unseal<SavedBelief>(:belief, saved) else fail :damaged
+  if states != fingerprint.of_names(@model.states.items) { fail :differs(:states) }
+  @current = belief
 }
 
 // Both are declared, but no state that's still possible could lead to the observation.

@@ -1,5 +1,6 @@
 // Applies Bayes' rule to a belief that's followed for as long as a decision repeats.
 
+import bytes { Bytes }
 import ./dynamics { Effects }
 import ./odds { Distribution, includes }
 import ./weight { Weight }
@@ -7,6 +8,9 @@ import ./weight { Weight }
 // Has the probability of each state that's still possible. These are Weights because a long run of
 // hints would round a float to 0, and a state that's only unlikely would be ruled out for good.
 pub type Belief { pub readonly shares: Map<Size, Weight> }
+
+// The order of the shares is saved too, since it decides how later sums round.
+pub Belief is Bytes
 
 pub fn Belief.new(odds: Distribution) -> Belief {
   claim every state: Size { result.shares.has(state) == includes(odds, state) }

@@ -1,9 +1,13 @@
 // A positive number that never rounds to 0, however small it gets.
 
+import bytes { Bytes }
+
 pub const smallest_float = 5e-324
 
 // Stands for fraction * 2^exponent, where the fraction is at least 0.5 and below 1.
 pub type Weight { fraction: F64, exponent: Int }
+
+pub Weight is Bytes
 
 pub fn Weight.new(positive: F64) -> Weight { scaled(positive, 0) }
 
