@@ -1,9 +1,12 @@
 // Chooses an action for a belief, from the bounds that the search left.
 
+import bytes { Bytes }
 import ./core/odds { OddsError, is_well_formed }
 import ./core/ranking { first_highest, is_first_highest }
+import ./core/sealing
 import ./core/search { Bounds }
 import ./model { Model }
+import ./saving { Fingerprint, LoadError }
 
 // The best value of taking this action now is between the two bounds.
 pub data ActionBounds<Action: Owned> { action: Action, lower: F64, upper: F64 }
@@ -51,6 +54,24 @@ pub fn Policy.action_bounds(self, belief: [(State, F64)]) -> List<ActionBounds<A
     lower: lowers[i],
     upper: uncrossed(uppers[i], lowers[i], @max_rounding),
   })
+}
+
+data SavedPolicy is Bytes { model: Fingerprint, bounds: Frozen<Bounds> }
+
+// Returns the policy as bytes. They don't hold the model, so `load` has to be given it.
+pub fn Policy.save(self) -> List<u8> {
+  sealing.seal(:policy, SavedPolicy { model: Fingerprint.of(@model), bounds: @bounds })
+}
+
+// Brings back a policy from `save`, with no backups or sweeps. The model has to be the same as the
+// saved policy's, apart from its starting belief.
+pub fn Policy.load(
+  saved: [u8],
+  take model: Model<State, Action, Observation>,
+) -> Policy<State, Action, Observation> fails LoadError {
+  found = sealing.unseal<SavedPolicy>(:policy, saved) else fail :damaged
+  if found.model.first_difference(Fingerprint.of(model)) is some(part) { fail :differs(part) }
+  Policy { bounds: found.bounds, max_rounding: model.dynamics.max_rounding(), model }
 }
 
 spec fn Policy.is_belief(self, odds: [(State, F64)]) -> Bool {

@@ -1,12 +1,15 @@
 // A function of a belief that's the highest of several planes. A plane has a value for each state,
 // and its height at a belief is their mean. The literature calls a plane an alpha vector.
 
+import bytes { Bytes }
 import ./odds { Distribution }
 import ./ranking { first_highest, highest }
 
 // There's a list for each state, with its value in every plane. That way a belief is scored against
 // all the planes in one vector loop, which skips the states that it rules out.
 pub type Envelope { by_state: List<List<F64>> }
+
+pub Envelope is Bytes
 
 pub fn Envelope.new(planes: [List<F64>]) -> Envelope {
   require not planes.is_empty()

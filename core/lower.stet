@@ -1,5 +1,6 @@
 // A value that can certainly be earned from each belief. Each plane is what some plan earns.
 
+import bytes { Bytes }
 import ./dynamics { Dynamics, Effects, Prospect, step_rounding }
 import ./envelope { Envelope }
 import ./odds { Distribution, mean }
@@ -7,6 +8,8 @@ import ./ranking { first_highest, with_ties_restored }
 import ./sweeps { Effort, bracket }
 
 pub type LowerBound { plans: Envelope }
+
+pub LowerBound is Bytes
 
 // The first plans each repeat one action forever.
 pub fn LowerBound.new(dynamics: Dynamics, effort: Effort) -> LowerBound {

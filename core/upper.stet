@@ -4,6 +4,7 @@
 // beliefs gives a bound at every mix of them. This mixes one explored point at a time with the
 // corners, where the state is certain, which is known as the sawtooth bound.
 
+import bytes { Bytes }
 import ./dynamics { Dynamics, Prospect }
 import ./envelope { Envelope }
 import ./odds { Distribution, mean }
@@ -20,6 +21,8 @@ pub type UpperBound {
   // A point is filed under its first state, since it's no use to a belief which rules that out.
   points: List<List<Point>>,
 }
+
+pub UpperBound is Bytes
 
 pub fn UpperBound.new(dynamics: Dynamics, effort: Effort) -> UpperBound {
   claim informed_step.calls.size <= effort.max_sweeps

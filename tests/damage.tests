@@ -1,5 +1,5 @@
 // Damaged bytes are refused as damaged, and never as a different model or with a panic.
-import pomdp { Updater }
+import pomdp { Policy, Updater }
 import ./tiger
 
 // Tries every shorter beginning, and every value of one byte that's added or changed.
@@ -30,4 +30,19 @@ test "a damaged belief is refused, and the updater's is unchanged" {
     expect updater.restore_belief(damaged) fails :damaged
     expect updater.belief() == tiger.even
   })
+}
+
+fn saved_policy() -> List<u8> { pomdp.solve(tiger.model(), max_backups: 100).policy.save() }
+
+test "a damaged policy is refused" {
+  model = tiger.model()
+  for_each_damage(saved_policy(), damaged => { expect Policy.load(damaged, model) fails :damaged })
+}
+
+test "bytes of the other kind are damaged" {
+  expect Policy.load(saved_belief(), tiger.model()) fails :damaged
+
+  var updater = Updater(tiger.model())
+  expect updater.restore_belief(saved_policy()) fails :damaged
+  expect updater.belief() == tiger.even
 }

@@ -9,7 +9,7 @@ pub const even: List<(Side, F64)> = [(:left, 0.5), (:right, 0.5)]
 
 pub fn left_by(left: F64) -> List<(Side, F64)> { [(:left, left), (:right, 1.0 - left)] }
 
-table reward(tiger: Side, move: Move) -> F64 {
+pub table reward(tiger: Side, move: Move) -> F64 {
   _      | :listen     => -1.0
   :left  | :open_left  => -100.0
   :right | :open_right => -100.0
