@@ -67,11 +67,12 @@ pub fn Declared.position(self, item: T) -> Size? {
 }
 
 // An item that's left out has no chance, and one that's listed twice has the sum of its chances.
+// The sums are exact, so the order of the list never changes a number.
 pub fn Declared.distribution(self, odds: [(T, F64)]) -> Distribution {
   claim if succeeds { @stands_for(result, odds) and is_well_formed(odds, @items) }
   claim if is_well_formed(odds, @items) { succeeds or fails OddsError.bad_total(_) }
 
-  var possible = Map<Size, F64>()
+  var possible = Map<Size, F64>(), repeats = Map<Size, List<F64>>()
   for at, (item, probability) in odds {
     invariant every kept, _ in possible { kept < @items.size and is_possible(odds, @items[kept]) }
     invariant every entry in odds[..at] {
@@ -82,8 +83,16 @@ pub fn Declared.distribution(self, odds: [(T, F64)]) -> Distribution {
 
     index = @position(item) else fail OddsError.undeclared("{item}")
     if not probability >= 0.0 { fail OddsError.bad_probability("{item}", probability) }
-    if probability > 0.0 { possible.get_or_insert(index, 0.0) += probability }
+    if probability == 0.0 { continue }
+    edit first = possible.get_or_insert(index, 0.0)
+    if first == 0.0 {
+      first = probability
+    } else {
+      repeats.get_or_insert(index, [first]).push(probability)
+    }
   }
+
+  for index, parts in repeats { possible[index] = math.exact_sum(parts) }
 
   total = math.exact_sum(possible.values())
   if not total.is_near(1.0, total_tolerance) { fail OddsError.bad_total(total) }

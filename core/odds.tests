@@ -1,3 +1,5 @@
+import random
+
 fn chances(odds: [(Char, F64)]) -> List<(Size, F64)> {
   Declared.new(['a', 'b', 'c']).distribution(odds).map(chance => (chance.index, chance.probability))
 }
@@ -8,6 +10,15 @@ test "outcomes are put in the declared order, without the impossible ones" {
 
 test "an outcome that's listed twice gets both chances" {
   expect chances([('b', 0.25), ('a', 0.5), ('b', 0.25)]) == [(0, 0.5), (1, 0.5)]
+}
+
+test "the order of the list never changes a number" (seed: u32) {
+  var rng = random.new(seed)
+  weights = List.filled_by(rng.between(1, 12), _ => 1.0 - rng.float())
+  var odds = weights.map(weight => (['a', 'b', 'c'][rng.below(3)], weight / weights.sum()))
+  before = chances(odds)
+  rng.shuffle(edit odds)
+  expect chances(odds) == before
 }
 
 test "rounded probabilities are scaled to add up to 1" {
@@ -31,6 +42,7 @@ test "odds that aren't a distribution are refused" {
   expect refusal([('a', 0.5), ('b', 0.25)]) == :bad_total(0.75)
   expect refusal([('a', 1.0001)]) == :bad_total(1.0001)
   expect refusal([('a', F64.infinity())]) == :bad_total(F64.infinity())
+  expect refusal([('a', 1e308), ('a', each(1e308, F64.infinity()))]) == :bad_total(F64.infinity())
   expect refusal([('a', 1.5), ('b', -0.5)]) == :bad_probability("b", -0.5)
   expect refusal([('a', 1.0), ('b', F64.nan())]) is :bad_probability("b", _)
   expect refusal([('a', 1.0), ('z', 0.0)]) == :undeclared("z")

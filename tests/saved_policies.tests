@@ -138,3 +138,10 @@ test "a refusal says why" {
   expect "{pomdp.LoadError.differs(:states)}"
     == "these bytes were saved with another model: the states differ"
 }
+
+// Adding 0.1, 0.2 and 0.3 in that order gives more than adding them in reverse.
+test "the order makes no difference where a state is listed three times" {
+  listed: List<(Side, F64)> = [(:left, 0.1), (:left, 0.2), (:left, 0.3), (:right, 0.4)]
+  expect verdict(Draft { after_opening: listed.reversed() }, Draft { after_opening: listed })
+    == "loads"
+}
