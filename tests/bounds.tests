@@ -101,14 +101,7 @@ test "a search only gives up for precision when the gap is a rounding error" (se
 // `solve` and `action_bounds` panic if the bounds cross by more than `max_rounding` allows.
 test "no scale of reward or discount causes a panic or an overflow" (seed: u32, budget: Budget) {
   var rng = random.new(seed)
-  discount = [0.0, 1e-300, 0.5, 0.99, 1.0 - 1e-9, 1.0 - 1e-16][rng.below(6)]
-  var problem = plain.random_problem(edit rng, rng.between(1, 5), discount)
-  scales = [0.0, 1e-323, 1e-310, 1.0, 1e15, 0.99e299 * (1.0 - discount)]
-  two_scales = [scales[rng.below(6)], scales[rng.below(6)]]
-  for edit rewards in problem.rewards {
-    for edit reward in rewards { reward *= two_scales[rng.below(2)] }
-  }
-
+  problem = plain.extreme_problem(edit rng)
   solution = pomdp.solve(problem.model(), budget, 0.0, max_sweeps: [1, 5, 1000][rng.below(3)])
   expect solution.gap.is_finite() and solution.gap >= 0.0
   for belief in [problem.start, plain.random_odds(edit rng, problem.start.size)] {

@@ -32,6 +32,19 @@ pub fn random_problem(edit rng: Rng, states: Size, discount: F64) -> Problem {
   }
 }
 
+// Mixes two scales of reward, from the smallest that's accepted to the largest.
+pub fn extreme_problem(edit rng: Rng) -> Problem {
+  discount = [0.0, 1e-300, 0.5, 0.99, 1.0 - 1e-9, 1.0 - 1e-16][rng.below(6)]
+  var problem = random_problem(edit rng, rng.between(1, 5), discount)
+  scales = [0.0, 1e-323, 1e-310, 1.0, 1e15, 0.99e299 * (1.0 - discount)]
+  two_scales = [scales[rng.below(6)], scales[rng.below(6)]]
+  for edit rewards in problem.rewards {
+    for edit reward in rewards { reward *= two_scales[rng.below(2)] }
+  }
+
+  problem
+}
+
 fn random_table(edit rng: Rng, rows: Size, columns: Size) -> List<List<F64>> {
   List.filled_by(rows, _ => random_odds(edit rng, columns))
 }
