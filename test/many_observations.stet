@@ -1,6 +1,6 @@
 // Checks that a large, sparse model with many observations takes time in line with its size, in
 // each call that a user can make.
-import pomdp { Model }
+import pomdp { Model, Policy, Updater }
 
 const state_count = 300_000
 
@@ -25,13 +25,20 @@ fn ring(stretch: Int) -> Model<Int, Int, Int> {
 
 fn is_quick(stretch: Int) -> Bool {
   began = Clock.monotonic()
-  solution = pomdp.solve(ring(stretch), max_backups: 5, target_gap: 0.0, max_sweeps: 10)
-  var updater = solution.updater
+  model = ring(stretch)
+  solved = pomdp.solve(model, max_backups: 5, target_gap: 0.0, max_sweeps: 10)
+  loaded = Policy.load(solved.policy.save(), model)
+  solution = pomdp.resume(loaded, max_backups: 5, target_gap: 0.0, belief: solved.updater.belief())
+  var updater = Updater(model)
+  updater.restore_belief(solution.updater.save_belief())
   bounds = solution.policy.action_bounds(updater.belief())
   updater.update(solution.policy.action(updater.belief()), 7)
   took = Clock.monotonic() - began
   Console.print("Stretches of {stretch}: {bounds}, in {took}")
-  solution.backups == 5 and updater.belief().size == stretch and took < time_limit
+  solved.backups == 5
+    and solution.backups == 5
+    and updater.belief().size == stretch
+    and took < time_limit
 }
 
 fn main() -> u8 {

@@ -1,7 +1,7 @@
 // Runs the solver on RockSample(7, 8), a standard problem with 12,545 states (Smith and Simmons,
 // 2004). A rover earns 10 for sampling a good rock and for leaving by the east side, and its sensor
 // gets noisier with distance.
-import pomdp { Model }
+import pomdp { Model, Policy, Solution }
 
 const side = 7
 const rocks = [(2, 0), (0, 1), (3, 1), (6, 3), (2, 4), (3, 4), (5, 5), (1, 6)]
@@ -60,11 +60,28 @@ fn rock_sample() -> Model<Rover, Order, Reading> {
   )
 }
 
+// Saves the policy, loads it with a model that's built anew, and goes on from both.
+fn survives_restart(solved: Solution<Rover, Order, Reading>) -> Bool {
+  saved = solved.policy.save()
+  model = rock_sample()
+  began = Clock.monotonic()
+  loaded = Policy.load(saved, model)
+  Console.print("Loaded {saved.size.with_commas()} bytes in {Clock.monotonic() - began}")
+
+  start = solved.updater.belief()
+  later = pomdp.resume(loaded, max_backups: 100)
+  unsaved = pomdp.resume(solved.policy, max_backups: 100)
+  loaded.action_bounds(start) == solved.policy.action_bounds(start)
+    and later.backups == 100
+    and later.gap < solved.gap
+    and later.policy.save() == unsaved.policy.save()
+}
+
 // The best published policies earn a little over 21, and driving straight out earns 7.35.
 fn main() -> u8 {
   began = Clock.monotonic()
   solution = pomdp.solve(rock_sample(), max_backups: 1000)
   Console.print("{solution.lower} to {solution.upper}, in {Clock.monotonic() - began}")
   is_right = solution.backups == 1000 and 19.0 < solution.lower and 21.0 < solution.upper < 26.0
-  if is_right { 0 } else { 1 }
+  if is_right and survives_restart(solution) { 0 } else { 1 }
 }
