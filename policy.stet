@@ -1,10 +1,13 @@
 // Chooses an action for a belief, from the bounds that the search left.
 
 import bytes { Bytes }
+import ./core/lower { LowerBound }
 import ./core/odds { OddsError, is_well_formed }
 import ./core/ranking { first_highest, is_first_highest }
 import ./core/sealing
 import ./core/search { Bounds }
+import ./core/sweeps
+import ./core/upper { UpperBound }
 import ./model { Model }
 import ./saving { Fingerprint, LoadError }
 
@@ -69,6 +72,10 @@ pub fn Policy.load(
   saved: [u8],
   take model: Model<State, Action, Observation>,
 ) -> Policy<State, Action, Observation> fails LoadError {
+  claim sweeps.bracket never called
+  claim LowerBound.improve never called and UpperBound.improve never called
+  claim if succeeds { identical(result.model, old model) }
+
   found = sealing.unseal<SavedPolicy>(:policy, saved) else fail :damaged
   if found.model.first_difference(Fingerprint.of(model)) is some(part) { fail :differs(part) }
   Policy { bounds: found.bounds, max_rounding: model.dynamics.max_rounding(), model }

@@ -4,7 +4,7 @@
 pub module
 
 import ./core/lower { LowerBound }
-import ./core/odds { Distribution }
+import ./core/odds { Distribution, is_well_formed }
 import ./core/search
 import ./core/sweeps
 import ./core/upper { UpperBound }
@@ -79,11 +79,8 @@ pub fn solve<State: Key + Copy + Owned + Shown, Action: Key + Copy + Owned + Sho
   claim identical(result.updater, Updater.new(model)) and identical(result.policy.model, model)
 
   outcome = search.run(model.dynamics.value, max_backups, target_gap, max_sweeps)
-  proof uncrossing_keeps_verdict(
-    outcome.bounds.upper.at(model.dynamics.start),
-    outcome.bounds.lower.at(model.dynamics.start),
-    target_gap,
-  )
+  spec (bounds, root) = (outcome.bounds, model.dynamics.start)
+  proof uncrossing_keeps_verdict(bounds.upper.at(root), bounds.lower.at(root), target_gap)
   report(model, model.dynamics.start, outcome)
 }
 
@@ -98,10 +95,54 @@ pub fn resume<State: Key + Copy + Owned + Shown, Action: Key + Copy + Owned + Sh
   target_gap: Gap = 0.001,
   belief: [(State, F64)]? = none,
 ) -> Solution<State, Action, Observation> fails OddsError {
+  claim if succeeds { search.tighten.calls.size == 1 }
+  claim before search.tighten(begun, _, _, budget, target) {
+    identical(begun, policy.bounds) and budget == max_backups and identical(target, target_gap)
+  }
+
+  claim sweeps.bracket never called
+  claim if succeeds {
+    LowerBound.improve.calls.size == result.backups
+      and UpperBound.improve.calls.size == result.backups
+      and result.backups <= max_backups
+  }
+
+  // A belief is refused just as the policy refuses it.
+  spec states = policy.model.states
+  spec is_belief = if belief is some(odds) { is_well_formed(odds, states.items) }
+  claim if succeeds { is_belief }
+  claim if is_belief { succeeds or fails OddsError.bad_total(_) }
+  claim if belief is none { succeeds }
+
+  // The next call has the same starting belief, and with no backups it has the same bounds.
+  claim if succeeds { identical(result.policy.model, policy.model) }
+  claim if succeeds and result.backups == 0 { identical(result.policy.bounds, policy.bounds) }
+
+  claim if succeeds {
+    not result.upper < result.lower and identical(result.gap, result.upper - result.lower)
+  }
+
+  claim if succeeds and result.stop_reason == :out_of_budget { result.backups == max_backups }
+  claim if succeeds and result.stop_reason == :reached_target { not result.gap > target_gap }
+  claim if succeeds and result.gap <= target_gap { result.stop_reason == :reached_target }
+
+  // The report is for the given belief, or else for the start.
+  claim if succeeds and belief is some(odds) { result.is_for(states.distribution(odds)) }
+  claim if succeeds and belief is none { result.is_for(policy.model.dynamics.start) }
+
   model = policy.model
   root = if belief is some(odds) { model.states.distribution(odds) } else { model.dynamics.start }
   outcome = search.tighten(policy.bounds, model.dynamics.value, root, max_backups, target_gap)
+  spec bounds = outcome.bounds
+  proof uncrossing_keeps_verdict(bounds.upper.at(root), bounds.lower.at(root), target_gap)
   report(model, root, outcome)
+}
+
+// The bounds that are reported are the policy's own at this belief, and the updater begins there.
+spec fn Solution.is_for(self, root: Distribution) -> Bool {
+  identical(@lower, @policy.bounds.lower.at(root))
+    and identical(@upper, max(@policy.bounds.upper.at(root), @lower))
+    and identical(@updater, Updater.at(@policy.model, root))
 }
 
 // Returns the solution that a search from `root` has left.
@@ -125,7 +166,7 @@ fn report<State: Key + Copy + Owned + Shown, Action: Key + Copy + Owned + Shown,
   }
 }
 
-// The search compares the target with the gap before it's uncrossed, and `solve` reports it after.
+// The search compares the target with the gap before it's uncrossed, and it's reported after.
 proof fn uncrossing_keeps_verdict(upper: F64, lower: F64, target: Gap) {
   claim if upper - lower <= target { not max(upper, lower) - lower > target }
   claim if max(upper, lower) - lower <= target { upper - lower <= target }

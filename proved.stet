@@ -3,6 +3,7 @@ import ./core/odds { OddsError, is_possible }
 import ./core/ranking { is_first_highest }
 import ./model { Model }
 import ./policy { ActionBounds, Policy }
+import ./saving { Fingerprint, LoadError }
 import ./updater { Updater }
 
 // The policy's action is the first of those with the highest lower bound, as it reports them.
@@ -86,4 +87,27 @@ pub fn restart(running: Updater<Int, Int, Int>) -> Updater<Int, Int, Int> {
   var restarted = copy running
   restarted.set_belief(running.belief())
   restarted
+}
+
+// A saved belief comes back exactly, into any updater with the same states, whatever its odds are.
+pub fn restore(
+  running: Updater<Int, Int, Int>,
+  take other: Updater<Int, Int, Int>,
+) -> Updater<Int, Int, Int> {
+  claim if succeeds { result.has_belief_of(running) }
+  claim succeeds or fails LoadError.differs(:states)
+  claim succeeds == ((old other).states_digest() == running.states_digest())
+
+  proof maps_go_by_entries()
+  other.restore_belief(running.save_belief())
+  other
+}
+
+// A saved policy comes back with exactly its bounds, or is refused for a difference in the model.
+pub fn reload(policy: Policy<Int, Int, Int>, model: Model<Int, Int, Int>) -> Policy<Int, Int, Int> {
+  claim if succeeds { identical(result.bounds, policy.bounds) }
+  claim succeeds or fails LoadError.differs(_)
+  claim succeeds == (Fingerprint.of(policy.model) == Fingerprint.of(model))
+
+  Policy.load(policy.save(), model)
 }

@@ -35,7 +35,7 @@ pub fn Updater.new(
     result.current.shares.has(state) == includes(model.dynamics.start, state)
   }
 
-  Updater.at(model, model.dynamics.start)
+  Updater.at(copy model, model.dynamics.start)
 }
 
 internal fn Updater.at(
@@ -115,16 +115,25 @@ data SavedBelief is Bytes { states: Digest, belief: Belief }
 
 // Returns the belief as bytes, with its exact odds, even those too small for a float.
 pub fn Updater.save_belief(self) -> List<u8> {
-  saved = SavedBelief { states: fingerprint.of_names(@model.states.items), belief: @current }
+  saved = SavedBelief { states: @states_digest(), belief: @current }
   sealing.seal(:belief, saved)
 }
 
 // Replaces the belief with one from `save_belief`. Only the model's states have to be the same. A
 // failure leaves the belief unchanged.
 pub fn Updater.restore_belief(edit self, saved: [u8]) fails LoadError {
+  claim if fails { identical(self, old self) }
+  claim identical(@model, old @model)
+
   SavedBelief { states, belief } = sealing.unseal<SavedBelief>(:belief, saved) else fail :damaged
-  if states != fingerprint.of_names(@model.states.items) { fail :differs(:states) }
+  if states != @states_digest() { fail :differs(:states) }
   @current = belief
+}
+
+internal fn Updater.states_digest(self) -> Digest { fingerprint.of_names(@model.states.items) }
+
+internal spec fn Updater.has_belief_of(self, other: Updater<State, Action, Observation>) -> Bool {
+  identical(@current, other.current)
 }
 
 // Both are declared, but no state that's still possible could lead to the observation.

@@ -92,7 +92,9 @@ pub fn Declared.distribution(self, odds: [(T, F64)]) -> Distribution {
     }
   }
 
-  for index, parts in repeats { possible[index] = math.exact_sum(parts) }
+  for index, edit sum in possible {
+    if repeats.get(index) is some(parts) { sum = math.exact_sum(parts) }
+  }
 
   total = math.exact_sum(possible.values())
   if not total.is_near(1.0, total_tolerance) { fail OddsError.bad_total(total) }

@@ -58,6 +58,16 @@ pub fn tighten(
   max_backups: Size,
   target_gap: Gap,
 ) -> Outcome {
+  claim terminates
+  claim result.backups <= max_backups and result.backups == Bounds.back_up.calls.size
+  claim LowerBound.improve.calls.size == result.backups
+  claim UpperBound.improve.calls.size == result.backups
+  claim if result.backups == 0 { identical(result.bounds, old bounds) }
+  claim if (old bounds).gap(root) <= target_gap { result.backups == 0 }
+  claim if result.stop_reason == :out_of_budget { result.backups == max_backups }
+  claim if result.stop_reason == :out_of_precision { last Bounds.back_up returned false }
+  claim (result.stop_reason == :reached_target) == (result.bounds.gap(root) <= target_gap)
+
   var backups = 0, is_improving = true
   loop {
     decreases max_backups - backups
