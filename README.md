@@ -25,8 +25,8 @@ table reward(tiger: Side, move: Move) -> F64 {
   _      | _           => 10.0
 }
 
-fn main() {
-  model = Model.new(
+fn tiger_model() -> Model<Side, Move, Side> {
+  Model.new(
     states: Side.all,
     actions: Move.all,
     observations: Side.all,
@@ -36,8 +36,10 @@ fn main() {
     reward: reward,
     discount: 0.95,
   )
+}
 
-  solution = pomdp.solve(model, max_backups: 10_000)
+fn main() {
+  solution = pomdp.solve(tiger_model(), max_backups: 10_000)
   Console.print("{solution.lower.to_fixed(2)}, gap {solution.gap.to_fixed(3)}")  // 19.37, gap 0.001
 
   var updater = solution.updater
@@ -52,11 +54,14 @@ demo/main.stet plans the upkeep of a machine, and handles an impossible observat
 |-|-|
 | `Model.new(…)` | Checks the model, and fails with a `ModelError` that says where it's wrong. |
 | `solve(model, max_backups, target_gap = 0.001, max_sweeps = 1000)` | Returns `policy`, `updater`, `lower`, `upper`, `gap`, `backups` and `stop_reason`. The bounds and the gap are for the starting belief. |
+| `resume(policy, max_backups, target_gap = 0.001, belief = none)` | Goes on from the policy's bounds, and returns a new solution for that belief. |
 | `policy.action(belief)` | Returns the action with the highest lower bound. A tie goes to the first one declared. |
 | `policy.action_bounds(belief)` | Returns each action's lower and upper bound. |
+| `policy.save()`, `Policy.load(bytes, model)` | Turn a policy into bytes and back. Loading fails with a `LoadError`. |
 | `updater.update(action, observation)` | Applies Bayes' rule, or fails with `:impossible_observation` and changes nothing. |
 | `updater.belief()`, `updater.probability(state)` | Read the belief. |
-| `updater.set_belief(belief)` | Replaces it, as after a restart. |
+| `updater.set_belief(belief)` | Replaces it, as after news from outside the model. |
+| `updater.save_belief()`, `updater.restore_belief(bytes)` | Turn it into bytes and back, with its exact odds. Restoring fails with a `LoadError`, and then changes nothing. |
 
 - **States, actions and observations** can be variants, `data` records, Ints, Texts or any other keys that can be printed.
 - **Odds and beliefs** are lists of `(item, probability)`. Leave out what's impossible.
@@ -64,6 +69,43 @@ demo/main.stet plans the upkeep of a machine, and handles an impossible observat
 - **A backup** updates both bounds at one belief. `solve` stops with `:reached_target`, `:out_of_budget` or, if floats can't close the gap any further, `:out_of_precision`. The bounds hold in each case, so read `gap` to see how good the policy is known to be.
 - **A tie** is two lower bounds that differ by no more than one step's rounding, and `action_bounds` reports them as equal. Actions that mirror each other needn't tie once the search has explored one more than another, since it's then sure of more from that one.
 - **The starting bounds** take at most `max_sweeps` passes over the model each, before the first backup. If that's too few, a large reward anywhere in the model loosens them in every state, and backups may barely mend that. At a discount of 0.99, a reward of 1e9 in a state that can't be reached left a gap of 2e6 after 10,000 backups, and 10,000 passes closed it. So raise `max_sweeps` if the gap stays wide, whether the reason is `:out_of_budget` or `:out_of_precision`.
+
+## Saving, and going on
+A policy and a belief each turn into bytes, which you store. Here the same tiger is followed across a restart.
+
+```stet
+import io
+import local/pomdp { Model, Policy, Updater }
+
+fn before_restart() {
+  solution = pomdp.solve(tiger_model(), max_backups: 100)
+  var updater = solution.updater
+  updater.update(:listen, :left)
+  io.save("tiger.policy", solution.policy.save())
+  io.save("tiger.belief", updater.save_belief())
+}
+
+fn after_restart() {
+  model = tiger_model()
+  policy = Policy.load(io.read("tiger.policy"), model)
+  var updater = Updater.new(model)
+  updater.restore_belief(io.read("tiger.belief"))
+
+  // Tighten the bounds at the belief that matters now, and keep that work too.
+  solution = pomdp.resume(policy, max_backups: 10_000, belief: updater.belief())
+  io.save("tiger.policy", solution.policy.save())
+  Console.print("{solution.lower.to_fixed(2)}, gap {solution.gap.to_fixed(3)}")  // 21.44, gap 0.001
+  Console.print("{solution.policy.action(updater.belief())}")  // listen
+}
+```
+
+- **A policy loads only with the same model,** though the starting belief may differ. Otherwise it fails with `:differs(part)`, for the first that differs of `:states`, `:actions`, `:observations`, `:discount`, `:transition_odds`, `:observation_odds` and `:rewards`. Items are the same if they print the same, in the same order. Any change in a number that the model keeps counts, but listing odds in another order or with zeros doesn't.
+- **A belief only needs the same states,** so you can re-estimate the odds and rewards. Otherwise it fails with `:differs(:states)`.
+- **Damaged bytes** fail with `:damaged`. That covers bytes that are empty, cut short, extended, changed in any one byte or of the other kind. Wider damage has to get past a 64-bit checksum.
+- **Forgery isn't caught.** Anyone can work out the checksum, and forged bytes can give wrong answers or cause a panic. So only load bytes from a place that you trust.
+- **`resume`** searches from the belief that you give, or else from the starting belief of the model that the policy was solved or loaded with. The bounds, gap, stop reason and new updater are for that belief. Its budget and `backups` count this call alone, and the policy that you gave it stays as it was.
+- **`resume` makes no sweeps,** so choose `max_sweeps` and `target_gap` with care in the first `solve`, where both limit the work on the starting bounds.
+- **Keep your own updater** after `resume`, as above. The solution's updater begins from a list of floats, so it lacks any odds that are too small for one.
 
 ## Speed
 The method is heuristic search value iteration. Later backups cost more than early ones, and each may keep a float for every state. The upper bound usually settles last, so a policy is often better than its gap suggests. On RockSample(7, 8), with 12,545 states and 13 actions, one core gave these results:
@@ -74,24 +116,32 @@ The method is heuristic search value iteration. Later backups cost more than ear
 | 1,000 | 19.56 | 25.23 | 5 s |
 | 5,000 | 20.67 | 24.55 | 43 s |
 
+The policy saves as 73 MB after 1,000 backups, and 283 MB after 5,000. Loading those took 0.07 s and 0.24 s, not counting reading the file or building the model, on a faster machine that solved them in 2 s and 20 s. The starting belief saves as 4.7 KB. `resume` copies the policy's bounds at its first backup, so leave room for both in memory.
+
 ## What's proved
 These cover the calls that don't panic. They're proved for any model whose states, actions and observations are Ints. Other types run the same generic code, but the package's proofs don't cover yours.
-- **The limits.** The search ends. It works on each bound exactly as many times as the backups it reports, and that's within the budget. Each starting bound takes at most `max_sweeps` passes.
+- **The limits.** The search ends. It works on each bound exactly as many times as the backups it reports, and that's within the budget. Each starting bound takes at most `max_sweeps` passes. `resume` makes no sweeps, and `Policy.load` makes no sweeps or backups.
 - **The report.** `lower` and `upper` are the bounds that the search left at the starting belief, with `upper` raised to `lower` if they crossed. `gap` is their difference, and isn't negative. The reason is `:reached_target` exactly when the gap is within the target. The whole budget was spent after `:out_of_budget`, and the last backup reported no gain after `:out_of_precision`. Whether the bounds are right is only tested.
+- **Going on.** `resume` begins with the given policy's bounds, and the limits and the report above hold for it too, at the given belief or else the model's start. It makes no backup if those bounds already meet the target, and with no backups the new policy has the same bounds. The new policy always has the same model. That backups close the gap there, and loosen the bounds nowhere, is only tested.
+- **Saving.** A policy's or a belief's own bytes are never refused as damaged. They're accepted exactly when the two models' fingerprints match, which for a belief covers just the states. The stored bounds, or the belief, then come back exactly as they were. That fingerprints match for the same model and no other is only tested, and rests on SHA-256.
 - **The choice.** No action has a higher lower bound than the policy's choice, as `action_bounds` reports them, and no action declared before it has one as high. Every action is reported. Working out those bounds, and which of them count as equal, is only tested.
 - **Impossible observations.** A declared action and observation are refused as impossible exactly when no state in the belief can lead to that observation. This goes by the odds that you wrote, where anything above 0 is possible. A belief keeps exactly the states that are still possible, from the start, after `set_belief` and after each update. Each of them is reported with a probability above 0, so passing `belief()` to `set_belief` loses none. The probabilities are otherwise only tested.
-- **Failures change nothing.** An `update` or a `set_belief` that fails leaves the belief as it was.
-- **Bad beliefs.** The policy and `set_belief` refuse a belief with an undeclared state, or a negative or NaN probability. The only other refusal is for its total, and that check is only tested.
+- **Failures change nothing.** An `update`, a `set_belief` or a `restore_belief` that fails leaves the belief as it was.
+- **Bad beliefs.** The policy, `resume` and `set_belief` refuse a belief with an undeclared state, or a negative or NaN probability. The only other refusal is for its total, and that check is only tested.
 - **Bad models.** A model is refused for an empty list, a repeated or undeclared item, a negative or NaN probability, a bad discount or a reward that can't be added up. The only other refusal is for the total of some odds, and that check is only tested. An accepted model keeps your rewards and discount exactly.
 
 ## What's checked at run time
-- If `solve` or `action_bounds` finds an upper bound further below its lower bound than rounding can explain, it panics, since that's a bug in this package. The allowance grows with the model's largest reward and as the discount nears 1, so one huge penalty makes this check loose.
+- If `solve`, `resume` or `action_bounds` finds an upper bound further below its lower bound than rounding can explain, it panics, since that's a bug in this package. The allowance grows with the model's largest reward and as the discount nears 1, so one huge penalty makes this check loose.
 - Indexes into the tables are in range.
 
 ## What's only tested
 - The best value is between the bounds, each action's value is between its own, and the policy earns its lower bound. These are compared with plain, independent solvers on random problems, and with the tiger problem's published value. They're also tried with rare states and observations whose odds go down to 1e-290, with stakes to match. They hold apart from rounding, which grows with the rewards and as the discount nears 1.
+- After chains of going on, saving and loading on random problems, the best value is still between the bounds, the policy still earns its lower bound, and no action's bounds have loosened by more than rounding. Saving and loading between calls changes no answer.
+- Damaged bytes are refused. That's tried with every shorter beginning, every added byte and every change to one byte, for a policy and a belief.
+- A refusal to load names the first part that differs, and bytes from an earlier run still load.
 - Actions whose lower bounds differ only by rounding tie, and a real lead still wins.
 - The bounds don't cross by more than rounding, even with a huge reward elsewhere in the model.
 - The updater agrees with Bayes' rule, and a probability as small as 5e-324 isn't rounded to 0 when it's stored.
+- The order in which odds are listed never changes a number.
 - Odds are refused if their total is too far from 1, and a refusal names the right place.
 - Accepted models don't cause a panic or an overflow, from the smallest rewards to the largest.
