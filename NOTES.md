@@ -1,24 +1,26 @@
 # Notes
 
 ## Open questions
-- **May solving change in the last digit, for odds that list one item three or more times?** Its chances used to be added in the order listed, so reordering them could change the sum by a rounding. The ticket wants both that the order is no difference and that solving gives the same answers as before, and for these odds it can't have both. Here the sum is exact, so the order never matters, and only such a model may solve a little differently than it did. The alternative is to refuse a saved policy when those entries are reordered.
+- **With a list, are ties judged among the listed actions alone?** Here they are, so that rule 3 holds when the best action isn't available. A lower bound can then differ by a rounding from the one that I get without a list, and so can the choice between two actions that are that close. The alternative is to pick from the full report as it stands, which lets rounding choose between equally good actions whenever a better one is left out.
 
 ## Rules that must always hold
 1. The best value that any policy could earn is between the two bounds, apart from rounding. So is each action's value between its own, however rare the events that decide it. That's still so after any loading and going on.
 2. Following the policy earns at least the lower bound, on average, after any loading and going on too.
-3. The policy picks the action with the highest lower bound, and a tie goes to the first one declared.
+3. The policy picks the action with the highest lower bound, and a tie goes to the first one declared. With a list of the available actions, it picks that way among those, whatever order I list them in.
 4. An observation is reported as impossible exactly when the model rules it out, and then my belief is unchanged.
 5. The solver never makes more backups than I allowed, nor more sweeps. Going on counts that call's backups alone, and makes no sweeps. Loading makes neither.
 6. A model that makes no sense is refused, and I'm told where it's wrong.
 7. A saved policy or belief comes back exactly as it was, or is refused. A refusal leaves my belief unchanged.
 8. Going on never loosens any action's bounds at any belief, apart from rounding, and the policy that I gave it stays as it was.
+9. When I give a list, the action that I get is always one that I listed.
+10. With every action listed, the action and the bounds are exactly those that I get without a list.
 
 ## Other rules
 - An action's lower bound looks one step ahead. It's the action's expected reward now, plus the discounted lower bound at each belief that it may lead to. So every action has one at every belief.
-- A lower bound ties with the highest if one step's rounding could be all that parts them. That's about 2e-15 of the size of the terms that make up the bound, for each state and observation that's possible in that step, by whichever of the two actions rounds less. Actions that mirror each other get no more allowance.
+- A lower bound ties with the highest, or with the highest on my list if I give one, if one step's rounding could be all that parts them. That's about 2e-15 of the size of the terms that make up the bound, for each state and observation that's possible in that step, by whichever of the two actions rounds less. Actions that mirror each other get no more allowance.
 - Sweeps aren't backups, and have a limit of their own. It's 1,000 by default, whatever the discount.
 - Solving measures its gap at the starting belief. Going on measures it at the belief that I give, or else at the starting belief of the model that the policy was solved or loaded with. Giving a belief doesn't change that default for later calls.
-- Odds have to add up to 1 to within 0.00001, and are then scaled to 1. An item that's listed more than once gets the sum of its chances, whatever their order.
+- Odds have to add up to 1 to within 0.00001, and are then scaled to 1. An item that's listed more than once gets the exact sum of its chances, whatever their order, even where that moves an answer by a rounding.
 - A model needs at least one state, action and observation, none of them repeated, and a discount of at least 0 and below 1.
 - A reward is refused if earning it forever would come to more than 1e300 either way.
 - A reward is earned when the action is taken, so the first one isn't discounted.
@@ -31,3 +33,6 @@
 - A belief is restored into any updater with the same states.
 - Bytes that are empty, cut short, extended, changed in any one byte or of the other kind are refused as damaged, before any model is compared.
 - Going on refuses a bad belief as the policy does, even with a budget of 0. An empty list is a bad belief, and doesn't stand for the start.
+- A list of available actions is for one decision, and the policy doesn't remember it. The bounds still count on every action being available at later steps.
+- With a list, the bounds are for the listed actions alone, in the order declared. An action that's listed twice counts once.
+- An empty list of actions is refused, and doesn't stand for every action. A list with an undeclared action gets another failure, which names the first such action on the list. A bad belief is refused before the list is looked at.
