@@ -1,6 +1,7 @@
 // Chooses an action for a belief, from the bounds that the search left.
 
 import bytes { Bytes }
+import ./available { AvailableError, positions_of }
 import ./core/lower { LowerBound }
 import ./core/odds { OddsError, is_well_formed }
 import ./core/ranking { first_highest, is_first_highest }
@@ -59,6 +60,18 @@ pub fn Policy.action_bounds(self, belief: [(State, F64)]) -> List<ActionBounds<A
   })
 }
 
+// Returns the best of the `available` actions, by the rule of `action`. The list is for this one
+// decision, so the bounds that it goes by still count on every action being available later.
+pub fn Policy.action_among(self, belief: [(State, F64)], available: [Action]) -> Action
+    fails OddsError | AvailableError {
+  odds = @model.states.distribution(belief)
+  positions = positions_of(available, @model.actions.value)
+
+  // The others are left out before ties are judged, since only a tie with the highest is restored.
+  lowers = @bounds.lower.for_choosing(odds, @model.dynamics.prospects_of(positions, odds))
+  @model.actions.items[positions[first_highest(lowers)]]
+}
+
 data SavedPolicy is Bytes { model: Fingerprint, bounds: Frozen<Bounds> }
 
 // Returns the policy as bytes. They don't hold the model, so `load` has to be given it.
@@ -86,7 +99,8 @@ spec fn Policy.is_belief(self, odds: [(State, F64)]) -> Bool {
 }
 
 fn Policy.lower_bounds(self, belief: [(State, F64)]) -> List<F64> {
-  @bounds.lower.for_choosing(@model.dynamics, @model.states.distribution(belief))
+  odds = @model.states.distribution(belief)
+  @bounds.lower.for_choosing(odds, @model.dynamics.prospects(odds))
 }
 
 // Bounds that have met can cross by a rounding error, and the gap is then 0. A wider crossing means

@@ -3,6 +3,7 @@
 
 pub module
 
+import ./available
 import ./core/lower { LowerBound }
 import ./core/odds { Distribution, is_well_formed }
 import ./core/search
@@ -25,6 +26,7 @@ pub type UpdateError = updater.UpdateError
 
 pub type Policy<State, Action, Observation> = policy.Policy<State, Action, Observation>
 pub type ActionBounds<Action> = policy.ActionBounds<Action>
+pub type AvailableError = available.AvailableError
 
 pub type LoadError = saving.LoadError
 pub type Difference = saving.Difference

@@ -59,11 +59,20 @@ pub fn Dynamics.max_rounding(self) -> F64 {
 
 // Returns a prospect for each action.
 pub fn Dynamics.prospects(self, belief: Distribution) -> List<Prospect> {
-  @actions.map(action => Prospect {
+  @actions.map(action => @prospect(action, belief))
+}
+
+// Returns a prospect for the action at each of these positions.
+pub fn Dynamics.prospects_of(self, positions: [Size], belief: Distribution) -> List<Prospect> {
+  positions.map(position => @prospect(@actions[position], belief))
+}
+
+fn Dynamics.prospect(self, action: Effects, belief: Distribution) -> Prospect {
+  Prospect {
     reward: expected_reward(action, belief),
     discount: @discount,
     branches: @branches(action, belief),
-  })
+  }
 }
 
 // The sum is exact, so the same rewards give the same total, whatever the order of the states.

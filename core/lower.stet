@@ -34,8 +34,7 @@ pub fn LowerBound.of_actions(self, prospects: [Prospect]) -> List<F64> {
 
 // Returns the bounds that the policy chooses by. Actions that are equally good add up their terms
 // in different ways, so this undoes any lead that rounding alone could have given one.
-pub fn LowerBound.for_choosing(self, dynamics: Dynamics, belief: Distribution) -> List<F64> {
-  prospects = dynamics.prospects(belief)
+pub fn LowerBound.for_choosing(self, belief: Distribution, prospects: [Prospect]) -> List<F64> {
   with_ties_restored(@of_actions(prospects), prospects.map(prospect => @rounding(belief, prospect)))
 }
 

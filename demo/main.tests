@@ -17,3 +17,21 @@ test "the plan runs, inspects when in doubt, and repairs when sure" {
 
     """
 }
+
+test "a worn machine that can't be repaired is inspected" {
+  model = Model.new(
+    states: Machine.all,
+    actions: Job.all,
+    observations: Hint.all,
+    start: [(Machine.good, 1.0)],
+    transition: transition,
+    observation: observation,
+    reward: reward,
+    discount: 0.95,
+  )
+
+  policy = pomdp.solve(model, max_backups: 10_000, target_gap: 0.01).policy
+  worn = [(Machine.worn, 1.0)]
+  expect policy.action(worn) == :repair
+  expect policy.action_among(worn, [:run, :inspect]) == :inspect
+}

@@ -65,6 +65,19 @@ test "an action never loses to an equally good one that's declared later" (
   }
 }
 
+test "nor does it when a better action isn't available" (seed: u32, budget: Budget) {
+  var rng = random.new(seed)
+  problem = plain.random_problem(edit rng, rng.between(1, 8), 0.99 * rng.float())
+  policy = pomdp.solve(with_twins(problem, edit rng).model(), budget, target_gap: 0.0).policy
+  for _ in 0..10 {
+    belief = plain.numbered(plain.random_odds(edit rng, problem.start.size))
+    for action in 0..problem.rewards.size {
+      twins = [action + problem.rewards.size, action]
+      expect policy.action_among(belief, twins) == action
+    }
+  }
+}
+
 // The first action earns 0 on average, but its stakes make its sums round by far more than `lead`.
 test "a real lead isn't taken for a tie, whatever is at stake in another action" {
   (stake, lead) = (each(1.0, 1e15, 1e30), each(1e-200, 1e-12, 5.0))

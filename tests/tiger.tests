@@ -16,10 +16,14 @@ pub table reward(tiger: Side, move: Move) -> F64 {
   _      | _           => 10.0
 }
 
-pub fn model(accuracy: F64 = 0.85, discount: F64 = 0.95) -> Model<Side, Move, Side> {
+pub fn model(
+  accuracy: F64 = 0.85,
+  discount: F64 = 0.95,
+  actions: [Move] = Move.all,
+) -> Model<Side, Move, Side> {
   Model.new(
     states: Side.all,
-    actions: Move.all,
+    actions: actions,
     observations: Side.all,
     start: even,
     transition: (tiger, move) => if move == :listen { [(tiger, 1.0)] } else { even },
