@@ -72,6 +72,25 @@ pub fn Policy.action_among(self, belief: [(State, F64)], available: [Action]) ->
   @model.actions.items[positions[first_highest(lowers)]]
 }
 
+// Returns the bounds for each of the `available` actions, once, in the order they were declared.
+// They count on every action being available at later steps.
+pub fn Policy.action_bounds_among(
+  self,
+  belief: [(State, F64)],
+  available: [Action],
+) -> List<ActionBounds<Action>> fails OddsError | AvailableError {
+  odds = @model.states.distribution(belief)
+  positions = positions_of(available, @model.actions.value)
+  prospects = @model.dynamics.prospects_of(positions, odds)
+  lowers = @bounds.lower.for_choosing(odds, prospects)
+  uppers = @bounds.upper.of_actions(prospects)
+  List.filled_by(positions.size, i => ActionBounds {
+    action: @model.actions.items[positions[i]],
+    lower: lowers[i],
+    upper: uncrossed(uppers[i], lowers[i], @max_rounding),
+  })
+}
+
 data SavedPolicy is Bytes { model: Fingerprint, bounds: Frozen<Bounds> }
 
 // Returns the policy as bytes. They don't hold the model, so `load` has to be given it.

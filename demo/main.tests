@@ -34,4 +34,9 @@ test "a worn machine that can't be repaired is inspected" {
   worn = [(Machine.worn, 1.0)]
   expect policy.action(worn) == :repair
   expect policy.action_among(worn, [:run, :inspect]) == :inspect
+  reported = policy.action_bounds_among(worn, [:run, :inspect]).map(bounds => {
+    "{bounds.action} {bounds.lower.to_fixed(3)} to {bounds.upper.to_fixed(3)}"
+  })
+
+  expect reported == ["run 72.236 to 72.247", "inspect 76.236 to 76.247"]
 }

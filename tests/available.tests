@@ -1,21 +1,33 @@
 // Choosing among the actions that are available, in the tiger problem.
-import pomdp { AvailableError, Policy }
+import pomdp { ActionBounds, AvailableError, Policy }
 import ./tiger { Move, Side }
 
 const doors: List<Move> = [:open_left, :open_right]
 
 fn solved() -> Policy<Side, Move, Side> { pomdp.solve(tiger.model(), max_backups: 10_000).policy }
 
+fn rounded(reported: [ActionBounds<Move>]) -> List<Text> {
+  reported.map(bounds => "{bounds.action} {bounds.lower.to_fixed(3)} to {bounds.upper.to_fixed(3)}")
+}
+
 test "when it can't listen, it opens the safer door" {
   policy = solved()
   expect policy.action_among(tiger.left_by(0.7), doors) == :open_right
   expect policy.action_among(tiger.left_by(0.3), doors) == :open_left
+  expect rounded(policy.action_bounds_among(tiger.left_by(0.7), doors))
+    == ["open_left -48.598 to -48.597", "open_right -4.598 to -4.597"]
 }
 
 test "a list is for one decision" {
   (policy, belief) = (solved(), tiger.left_by(0.97))
   expect policy.action_among(belief, [:listen, :open_left]) == :listen
+  expect rounded(policy.action_bounds_among(belief, [:listen, :open_left]))
+    == ["listen 24.385 to 25.178", "open_left -78.298 to -78.297"]
+
   expect policy.action_among(belief, [:open_left]) == :open_left
+  expect rounded(policy.action_bounds_among(belief, [:open_left]))
+    == ["open_left -78.298 to -78.297"]
+
   expect policy.action(belief) == :open_right
 }
 
@@ -23,6 +35,8 @@ test "an action that's listed twice counts once" {
   (policy, belief) = (solved(), tiger.left_by(0.7))
   listed: List<Move> = [:open_right, :listen, :open_right]
   expect policy.action_among(belief, listed) == :listen
+  expect rounded(policy.action_bounds_among(belief, listed))
+    == ["listen 19.713 to 27.355", "open_right -4.598 to -4.597"]
 }
 
 test "a tie goes to the first action declared, and not the first listed" {
@@ -34,25 +48,55 @@ test "listing every action is the same as giving no list" {
   for (left, move) in [(0.5, Move.listen), (0.7, :listen), (0.97, :open_right), (0.0, :open_left)] {
     belief = tiger.left_by(left)
     expect policy.action_among(belief, Move.all) == move and policy.action(belief) == move
+    expect policy.action_bounds_among(belief, Move.all) == policy.action_bounds(belief)
   }
 }
 
 test "an empty list is refused" {
   policy = solved()
   expect policy.action_among(tiger.even, []) fails :none_available
+  expect policy.action_bounds_among(tiger.even, []) fails :none_available
 }
 
 test "a refusal names the first listed action that the model doesn't have" {
   policy = pomdp.solve(tiger.model(actions: [:listen]), max_backups: 10_000).policy
   listed: List<Move> = [:listen, :open_right, :open_left]
   expect policy.action_among(tiger.even, listed) fails :undeclared_action("open_right")
+  expect policy.action_bounds_among(tiger.even, listed) fails :undeclared_action("open_right")
 }
 
 test "a bad belief is refused before the list is looked at" {
   policy = pomdp.solve(tiger.model(actions: [:listen]), max_backups: 10_000).policy
   listed = each(List<Move>(), [:listen], [:open_left])
   expect policy.action_among([(:left, 0.7), (:right, 0.7)], listed) fails :bad_total(_)
+  expect policy.action_bounds_among([(:left, 0.7), (:right, 0.7)], listed) fails :bad_total(_)
   expect policy.action_among(tiger.left_by(2.0), listed) fails :bad_probability("right", _)
+  expect policy.action_bounds_among(tiger.left_by(2.0), listed) fails :bad_probability("right", _)
+}
+
+test "lists leave the saved policy as it was, and a loaded one gives the same answers" {
+  policy = solved()
+  saved = policy.save()
+  lists: List<List<Move>> = [doors, [:listen, :open_left], [:open_left], Move.all]
+  for listed in lists + [[:open_right, :listen, :open_right]] {
+    for left in [0.0, 0.3, 0.5, 0.7, 0.97] {
+      _ = policy.action_among(tiger.left_by(left), listed)
+      _ = policy.action_bounds_among(tiger.left_by(left), listed)
+    }
+  }
+
+  for belief in [tiger.even, [(:left, 0.7), (:right, 0.7)]] {
+    expect policy.action_among(belief, []) fails _
+    expect policy.action_bounds_among(belief, []) fails _
+  }
+
+  expect policy.save() == saved
+
+  loaded = Policy.load(saved, tiger.model())
+  for belief in [tiger.left_by(0.7), tiger.left_by(0.3)] {
+    expect loaded.action_among(belief, doors) == policy.action_among(belief, doors)
+    expect loaded.action_bounds_among(belief, doors) == policy.action_bounds_among(belief, doors)
+  }
 }
 
 test "a refusal says what's wrong with the list" {

@@ -74,6 +74,8 @@ test "nor does it when a better action isn't available" (seed: u32, budget: Budg
     for action in 0..problem.rewards.size {
       twins = [action + problem.rewards.size, action]
       expect policy.action_among(belief, twins) == action
+      bounds = policy.action_bounds_among(belief, twins)
+      expect bounds[0].lower == bounds[1].lower
     }
   }
 }
