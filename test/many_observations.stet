@@ -32,12 +32,18 @@ fn is_quick(stretch: Int) -> Bool {
   var updater = Updater(model)
   updater.restore_belief(solution.updater.save_belief())
   bounds = solution.policy.action_bounds(updater.belief())
+  listed = List.filled_by(1_000_000, i => 2 - i % 2)
+  is_same_with_list = solution.policy.action_bounds_among(updater.belief(), listed) == bounds
+    and solution.policy.action_among(updater.belief(), listed)
+      == solution.policy.action(updater.belief())
+
   updater.update(solution.policy.action(updater.belief()), 7)
   took = Clock.monotonic() - began
   Console.print("Stretches of {stretch}: {bounds}, in {took}")
   solved.backups == 5
     and solution.backups == 5
     and updater.belief().size == stretch
+    and is_same_with_list
     and took < time_limit
 }
 
