@@ -41,10 +41,11 @@ pub ModelError is Shown {
 // A repeating decision whose true state is hidden. Copies share their tables.
 pub type Model<State: Key + Copy + Owned + Shown, Action: Key + Copy + Owned + Shown, Observation: Key + Copy + Owned + Shown> {
   internal states: Frozen<Declared<State>>,
-  internal actions: Frozen<Declared<Action>>,
+  internal readonly actions: Frozen<Declared<Action>>,
   internal observations: Frozen<Declared<Observation>>,
-  internal dynamics: Frozen<Dynamics>,
+  internal readonly dynamics: Frozen<Dynamics>,
 }
+  claim @dynamics.actions.size == @actions.items.size
 
 // Builds a model, by calling each of the three functions once for every state and action.
 // - `transition` gives the odds of each next state, when an action is taken in a state.

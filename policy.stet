@@ -1,9 +1,9 @@
 // Chooses an action for a belief, from the bounds that the search left.
 
 import bytes { Bytes }
-import ./available { AvailableError, positions_of }
+import ./available { AvailableError, is_usable, positions_of }
 import ./core/lower { LowerBound }
-import ./core/odds { OddsError, is_well_formed }
+import ./core/odds { Declared, OddsError, is_well_formed }
 import ./core/ranking { first_highest, is_first_highest }
 import ./core/sealing
 import ./core/search { Bounds }
@@ -64,6 +64,18 @@ pub fn Policy.action_bounds(self, belief: [(State, F64)]) -> List<ActionBounds<A
 // decision, so the bounds that it goes by still count on every action being available later.
 pub fn Policy.action_among(self, belief: [(State, F64)], available: [Action]) -> Action
     fails OddsError | AvailableError {
+  claim if succeeds { available.has(result) }
+  claim if succeeds {
+    @is_belief(belief) and is_usable(available, @model.actions.items)
+  }
+
+  claim if @is_belief(belief) and is_usable(available, @model.actions.items) {
+    succeeds or fails OddsError.bad_total(_)
+  }
+
+  // A bad belief is refused before the list is looked at.
+  claim before positions_of(_, _) { Declared.distribution returned _ }
+
   odds = @model.states.distribution(belief)
   positions = positions_of(available, @model.actions.value)
 
@@ -79,6 +91,35 @@ pub fn Policy.action_bounds_among(
   belief: [(State, F64)],
   available: [Action],
 ) -> List<ActionBounds<Action>> fails OddsError | AvailableError {
+  claim if succeeds {
+    every action in @model.actions.items {
+      result.any(bounds => bounds.action == action) == available.has(action)
+    }
+  }
+
+  claim if succeeds {
+    every later in 0..result.size {
+      every earlier in 0..later {
+        @is_declared_before(result[earlier].action, result[later].action)
+      }
+    }
+  }
+
+  claim if succeeds {
+    every bounds in result { available.has(bounds.action) }
+  }
+
+  claim if succeeds {
+    @is_belief(belief) and is_usable(available, @model.actions.items)
+  }
+
+  claim if @is_belief(belief) and is_usable(available, @model.actions.items) {
+    succeeds or fails OddsError.bad_total(_)
+  }
+
+  // A bad belief is refused before the list is looked at.
+  claim before positions_of(_, _) { Declared.distribution returned _ }
+
   odds = @model.states.distribution(belief)
   positions = positions_of(available, @model.actions.value)
   prospects = @model.dynamics.prospects_of(positions, odds)
@@ -115,6 +156,12 @@ pub fn Policy.load(
 
 spec fn Policy.is_belief(self, odds: [(State, F64)]) -> Bool {
   is_well_formed(odds, @model.states.items)
+}
+
+spec fn Policy.is_declared_before(self, first: Action, second: Action) -> Bool {
+  @model.actions.position(first) is some(earlier)
+    and @model.actions.position(second) is some(later)
+    and earlier < later
 }
 
 fn Policy.lower_bounds(self, belief: [(State, F64)]) -> List<F64> {

@@ -16,6 +16,42 @@ pub fn choose_and_report(
   (policy.action(belief), policy.action_bounds(belief))
 }
 
+// So it is with a list.
+pub fn choose_and_report_among(
+  policy: Policy<Int, Int, Int>,
+  belief: [(Int, F64)],
+  available: [Int],
+) -> (Int, List<ActionBounds<Int>>) {
+  claim if succeeds { is_choice(result.0, result.1) }
+
+  (policy.action_among(belief, available), policy.action_bounds_among(belief, available))
+}
+
+// Listing every action, in any order and with any repeats, is exactly the same as giving no list.
+pub fn choose_among_all(
+  policy: Policy<Int, Int, Int>,
+  belief: [(Int, F64)],
+  available: [Int],
+) -> Bool {
+  require policy.model.actions.items.all(action => available.has(action))
+
+  claim if succeeds { result }
+
+  policy.action_among(belief, available) == policy.action(belief)
+}
+
+pub fn report_among_all(
+  policy: Policy<Int, Int, Int>,
+  belief: [(Int, F64)],
+  available: [Int],
+) -> (List<ActionBounds<Int>>, List<ActionBounds<Int>>) {
+  require policy.model.actions.items.all(action => available.has(action))
+
+  claim if succeeds { identical(result.0, result.1) }
+
+  (policy.action_bounds_among(belief, available), policy.action_bounds(belief))
+}
+
 spec fn is_choice(action: Int, reported: [ActionBounds<Int>]) -> Bool {
   any position, chosen in reported {
     chosen.action == action and is_first_highest(reported.map(other => other.lower), position)
