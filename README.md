@@ -57,6 +57,7 @@ demo/main.stet plans the upkeep of a machine, and handles an impossible observat
 | `resume(policy, max_backups, target_gap = 0.001, belief = none)` | Goes on from the policy's bounds, and returns a new solution for that belief. |
 | `policy.action(belief)` | Returns the action with the highest lower bound. A tie goes to the first one declared. |
 | `policy.action_bounds(belief)` | Returns each action's lower and upper bound. |
+| `policy.action_among(belief, available)`, `policy.action_bounds_among(belief, available)` | Do the same for just the listed actions. A bad list fails with an `AvailableError`. |
 | `policy.save()`, `Policy.load(bytes, model)` | Turn a policy into bytes and back. Loading fails with a `LoadError`. |
 | `updater.update(action, observation)` | Applies Bayes' rule, or fails with `:impossible_observation` and changes nothing. |
 | `updater.belief()`, `updater.probability(state)` | Read the belief. |
@@ -69,6 +70,26 @@ demo/main.stet plans the upkeep of a machine, and handles an impossible observat
 - **A backup** updates both bounds at one belief. `solve` stops with `:reached_target`, `:out_of_budget` or, if floats can't close the gap any further, `:out_of_precision`. The bounds hold in each case, so read `gap` to see how good the policy is known to be.
 - **A tie** is two lower bounds that differ by no more than one step's rounding, and `action_bounds` reports them as equal. Actions that mirror each other needn't tie once the search has explored one more than another, since it's then sure of more from that one.
 - **The starting bounds** take at most `max_sweeps` passes over the model each, before the first backup. If that's too few, a large reward anywhere in the model loosens them in every state, and backups may barely mend that. At a discount of 0.99, a reward of 1e9 in a state that can't be reached left a gap of 2e6 after 10,000 backups, and 10,000 passes closed it. So raise `max_sweeps` if the gap stays wide, whether the reason is `:out_of_budget` or `:out_of_precision`.
+
+## When some actions aren't available
+Give the policy a list of the actions that you can take now, and it picks the best of those. Here there's no time to listen.
+
+```stet
+fn in_a_hurry() {
+  policy = pomdp.solve(tiger_model(), max_backups: 10_000).policy
+  belief = [(Side.left, 0.7), (:right, 0.3)]
+  doors = [Move.open_left, :open_right]
+  Console.print("{policy.action_among(belief, doors)}")  // open_right
+  for bounds in policy.action_bounds_among(belief, doors) {
+    Console.print("{bounds.action} {bounds.lower.to_fixed(1)}")  // open_left -48.6, open_right -4.6
+  }
+}
+```
+
+- **The list is for this one decision,** and the policy doesn't remember it. **The bounds still count on every action being available at later steps,** so you may earn less than the lower bound if an action stays unavailable. If one is gone for good, solve a model without it.
+- **The list's order doesn't matter,** and an action that's listed twice counts once. The bounds come in the order declared, and a tie goes to the first one declared.
+- **Ties are judged among the listed actions,** so a bound can differ by a rounding from the one that `action_bounds` reports. With every action listed, the answers are exactly those with no list.
+- **An empty list** fails with `:none_available`. One with an action that the model doesn't have fails with `:undeclared_action(name)`, for the first such action on the list. A bad belief fails with its `OddsError` before the list is looked at.
 
 ## Saving, and going on
 A policy and a belief each turn into bytes, which you store. Here the same tiger is followed across a restart.
@@ -125,13 +146,15 @@ These cover the calls that don't panic. They're proved for any model whose state
 - **Going on.** `resume` begins with the given policy's bounds, and the limits and the report above hold for it too, at the given belief or else the model's start. It makes no backup if those bounds already meet the target, and with no backups the new policy has the same bounds. The new policy always has the same model. That backups close the gap there, and loosen the bounds nowhere, is only tested.
 - **Saving.** A policy's or a belief's own bytes are never refused as damaged. They're accepted exactly when the two models' fingerprints match, which for a belief covers just the states. The stored bounds, or the belief, then come back exactly as they were. That fingerprints match for the same model and no other is only tested, and rests on SHA-256.
 - **The choice.** No action has a higher lower bound than the policy's choice, as `action_bounds` reports them, and no action declared before it has one as high. Every action is reported. Working out those bounds, and which of them count as equal, is only tested.
+- **The choice from a list.** The action is always one that you listed, and the rule above holds for it, as `action_bounds_among` reports the bounds. That reports each listed action once, in the order declared, and no other. With every action listed, the action and the bounds are exactly those with no list. That a shorter list's bounds are right is only tested.
+- **Bad lists.** A list is refused exactly when it's empty or has an undeclared action, and it isn't looked at until the belief has been accepted. The check of the list gives the empty one its own failure, and otherwise names the first undeclared action. That both calls pass that failure on unchanged is only tested.
 - **Impossible observations.** A declared action and observation are refused as impossible exactly when no state in the belief can lead to that observation. This goes by the odds that you wrote, where anything above 0 is possible. A belief keeps exactly the states that are still possible, from the start, after `set_belief` and after each update. Each of them is reported with a probability above 0, so passing `belief()` to `set_belief` loses none. The probabilities are otherwise only tested.
 - **Failures change nothing.** An `update`, a `set_belief` or a `restore_belief` that fails leaves the belief as it was.
 - **Bad beliefs.** The policy, `resume` and `set_belief` refuse a belief with an undeclared state, or a negative or NaN probability. The only other refusal is for its total, and that check is only tested.
 - **Bad models.** A model is refused for an empty list, a repeated or undeclared item, a negative or NaN probability, a bad discount or a reward that can't be added up. The only other refusal is for the total of some odds, and that check is only tested. An accepted model keeps your rewards and discount exactly.
 
 ## What's checked at run time
-- If `solve`, `resume` or `action_bounds` finds an upper bound further below its lower bound than rounding can explain, it panics, since that's a bug in this package. The allowance grows with the model's largest reward and as the discount nears 1, so one huge penalty makes this check loose.
+- If `solve`, `resume`, `action_bounds` or `action_bounds_among` finds an upper bound further below its lower bound than rounding can explain, it panics, since that's a bug in this package. The allowance grows with the model's largest reward and as the discount nears 1, so one huge penalty makes this check loose.
 - Indexes into the tables are in range.
 
 ## What's only tested
@@ -139,7 +162,8 @@ These cover the calls that don't panic. They're proved for any model whose state
 - After chains of going on, saving and loading on random problems, the best value is still between the bounds, the policy still earns its lower bound, and no action's bounds have loosened by more than rounding. Saving and loading between calls changes no answer.
 - Damaged bytes are refused. That's tried with every shorter beginning, every added byte and every change to one byte, for a policy and a belief.
 - A refusal to load names the first part that differs, and bytes from an earlier run still load.
-- Actions whose lower bounds differ only by rounding tie, and a real lead still wins.
+- Actions whose lower bounds differ only by rounding tie, and a real lead still wins. They also tie when a better action is left off the list.
+- A listed action's bounds match those with no list, apart from rounding, and its value is between them. Asking with a list doesn't change what the policy saves.
 - The bounds don't cross by more than rounding, even with a huge reward elsewhere in the model.
 - The updater agrees with Bayes' rule, and a probability as small as 5e-324 isn't rounded to 0 when it's stored.
 - The order in which odds are listed never changes a number.
