@@ -140,18 +140,27 @@ The method is heuristic search value iteration. Later backups cost more than ear
 The policy saves as 73 MB after 1,000 backups, and 283 MB after 5,000. Loading those took 0.07 s and 0.24 s, not counting reading the file or building the model, on a faster machine that solved them in 2 s and 20 s. The starting belief saves as 4.7 KB. `resume` copies the policy's bounds at its first backup, so leave room for both in memory.
 
 ## What's proved
-These cover the calls that don't panic. They're proved for any model whose states, actions and observations are Ints. Other types run the same generic code, but the package's proofs don't cover yours.
-- **The limits.** The search ends. It works on each bound exactly as many times as the backups it reports, and that's within the budget. Each starting bound takes at most `max_sweeps` passes. `resume` makes no sweeps, and `Policy.load` makes no sweeps or backups.
-- **The report.** `lower` and `upper` are the bounds that the search left at the starting belief, with `upper` raised to `lower` if they crossed. `gap` is their difference, and isn't negative. The reason is `:reached_target` exactly when the gap is within the target. The whole budget was spent after `:out_of_budget`, and the last backup reported no gain after `:out_of_precision`. Whether the bounds are right is only tested.
-- **Going on.** `resume` begins with the given policy's bounds, and the limits and the report above hold for it too, at the given belief or else the model's start. It makes no backup if those bounds already meet the target, and with no backups the new policy has the same bounds. The new policy always has the same model. That backups close the gap there, and loosen the bounds nowhere, is only tested.
-- **Saving.** A policy's or a belief's own bytes are never refused as damaged. They're accepted exactly when the two models' fingerprints match, which for a belief covers just the states. The stored bounds, or the belief, then come back exactly as they were. That fingerprints match for the same model and no other is only tested, and rests on SHA-256.
-- **The choice.** No action has a higher lower bound than the policy's choice, as `action_bounds` reports them, and no action declared before it has one as high. Every action is reported. Working out those bounds, and which of them count as equal, is only tested.
-- **The choice from a list.** The action is always one that you listed, and the rule above holds for it, as `action_bounds_among` reports the bounds. That reports each listed action once, in the order declared, and no other. With every action listed, the action and the bounds are exactly those with no list. That a shorter list's bounds are right is only tested.
-- **Bad lists.** A list is refused exactly when it's empty or has an undeclared action, and it isn't looked at until the belief has been accepted. The check of the list gives the empty one its own failure, and otherwise names the first undeclared action. That both calls pass that failure on unchanged is only tested.
-- **Impossible observations.** A declared action and observation are refused as impossible exactly when no state in the belief can lead to that observation. This goes by the odds that you wrote, where anything above 0 is possible. A belief keeps exactly the states that are still possible, from the start, after `set_belief` and after each update. Each of them is reported with a probability above 0, so passing `belief()` to `set_belief` loses none. The probabilities are otherwise only tested.
+The proofs cover calls that don't panic, on any model whose states, actions and observations are Ints. Other types run the same generic code, but the package's proofs don't cover yours.
+
+Three things that these rules rest on are only tested:
+- **The numbers:** whether the bounds and probabilities are right, and which lower bounds are close enough to tie. REVIEWS.md has a tie that's missed.
+- **The check that odds add up to 1.** Any call that takes odds may refuse them for their total, and the proofs don't say when.
+- **Recognizing a model.** Saved bytes hold a SHA-256 fingerprint of the model, or of just its states for a belief. That it matches the same model and no other isn't proved.
+
+These are the rules:
+- **The limits.** The search ends. It reports exactly how many backups it made, and that's within the budget. Each starting bound takes at most `max_sweeps` passes. `resume` makes no sweeps, and `Policy.load` makes no sweeps or backups.
+- **The report.** `lower` and `upper` are the returned policy's own bounds at the starting belief, with `upper` raised to `lower` if they crossed. `gap` is their difference, and isn't negative.
+- **The reason for stopping.** It's `:reached_target` exactly when the gap is within the target, and `:out_of_budget` only when the whole budget was spent. That `:out_of_precision` means floats can't close the gap is only tested.
+- **Going on.** `resume` begins with the given policy's bounds, and keeps its model. The three rules above hold for it too, at the belief that you give or else the model's start. If the bounds already meet the target, it makes no backup, and with no backups they stay the same. That it never loosens a bound is only tested. Progress isn't proved, and repeated calls with a small budget can stall with a wide gap (see REVIEWS.md).
+- **Saving.** Bytes that come back as they were saved are never refused as damaged. They're accepted exactly when the fingerprints match, and the policy's bounds or the belief are then exactly as they were.
+- **The choice.** `action_bounds` reports every action. The policy picks the one with the highest lower bound in that report, and the first declared if several are equal.
+- **The choice from a list.** `action_bounds_among` reports each listed action once, in the order declared, and no other. `action_among` picks from that report in the same way, so you always get an action that you listed. With every action listed, the action and the bounds are exactly those with no list.
+- **Bad lists.** The belief is checked first. A list is then refused exactly when it's empty or has an undeclared action. The check of the list gives an empty one its own failure, and otherwise names the first undeclared action. That this failure reaches you unchanged is only tested.
+- **Impossible observations.** After a declared action, a declared observation is refused as impossible exactly when no state in the belief can lead to it. This goes by the odds that you wrote, where anything above 0 is possible.
+- **Unlikely states aren't lost.** A belief has exactly the states that are still possible, at the start, after `set_belief` and after each update. Each is reported with a probability above 0, so passing `belief()` to `set_belief` loses none.
 - **Failures change nothing.** An `update`, a `set_belief` or a `restore_belief` that fails leaves the belief as it was.
-- **Bad beliefs.** The policy, `resume` and `set_belief` refuse a belief with an undeclared state, or a negative or NaN probability. The only other refusal is for its total, and that check is only tested.
-- **Bad models.** A model is refused for an empty list, a repeated or undeclared item, a negative or NaN probability, a bad discount or a reward that can't be added up. The only other refusal is for the total of some odds, and that check is only tested. An accepted model keeps your rewards and discount exactly.
+- **Bad beliefs.** The policy, `resume` and `set_belief` refuse a belief with an undeclared state, or a negative or NaN probability. The only other refusal is for its total.
+- **Bad models.** A model is refused if it has no states, actions or observations, a repeated or undeclared item, a negative or NaN probability, a bad discount or a reward that can't be added up. The only other refusal is for the total of some odds. An accepted model keeps your rewards and discount exactly.
 
 ## What's checked at run time
 - If `solve`, `resume`, `action_bounds` or `action_bounds_among` finds an upper bound further below its lower bound than rounding can explain, it panics, since that's a bug in this package. The allowance grows with the model's largest reward and as the discount nears 1, so one huge penalty makes this check loose.
