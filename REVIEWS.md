@@ -37,3 +37,38 @@ I called the package from programs that aren't committed.
 - **Should states that print alike be refused?** README.md says that they count as the same. With two that both print as "pump", declared in the other order, `restore_belief` succeeded and took a certain state's probability from 1 to 0.
 - **Should the default sweeps follow the discount?** As README.md warns, a reward of 1e9 in a state that can't be reached left the tiger at 0.99 with a gap of 1e6 after 10,000 backups. Its actions were still right at the four beliefs that I tried, but `resume` can't add the missing sweeps.
 - **Is a checksum enough?** As README.md warns, a policy with a changed bit and a new checksum can load without complaint. That matters only if saved bytes come from someone else.
+
+## 2027-01-09, of a2bcc7e
+The code is the same as in the review above, so its bugs and questions still stand. I looked where it didn't, from programs that aren't committed and that add the package as README.md says.
+- **What the policy really earns,** worked out by following it on 8,481 small random problems, half of them after loading and going on. It was always between the bounds, even with one sweep, odds of 1e-200 or penalties of -1e30.
+- **The reason for stopping,** on 12,000 such problems. `:out_of_precision` never came with a gap above a billionth of the value.
+- **Tasks that end,** at discounts from 0.95 to 0.999999999, and wear models with a bell-shaped or a perfect sensor.
+- **Saving and sharing.** Swapped states were refused when they were records, tuples, lists or long texts that look alike. 64 tasks that went on from one policy got the same bytes as calls made one at a time. A development build saved the same bytes as an optimized one.
+- **README.md's examples** print what they say, and `stet release` passes on a copy. Going on still closed the tiger's gap after a first `target_gap` as wide as 1e9.
+
+### Bugs
+**1. A task that ends in a few steps takes minutes, or gets nothing from its budget, when the discount is near 1.**
+- **Input:** README.md's tiger, played once. Add a state `over`, which both doors lead to, and which stays as it is, earns 0 and gives even hints. A discount of 1 is refused, so someone who wants the plain total would give one such as 0.999999. Solve it with the default target and sweeps.
+- **Right answer:** 5.160, in well under a second. The best plan opens a door once one side is three hints ahead, which takes about five steps, so the discount hardly matters. The package itself closes the gap in 55 backups, even at 0.999999999, if `resume` is pointed by hand at the 11 beliefs from five hints left to five hints right, in turn, with a budget of 1 and a target of 0.
+- **What it did:** each extra 9 made one call ten times as long, for the same answer:
+
+| Discount | Budget | Backups made | Bounds | Time and memory |
+|-:|-:|-:|-|-|
+| 0.99 | 10,000 | 188 | 4.857 to 4.858 | 0.4 ms |
+| 0.999999 | 10,000 | 10,000 | 2.575 to 7.281 | 15 ms |
+| 0.999999 | 10 million | 1.7 million | 5.160 | 3 s |
+| 0.99999999 | 1 billion | 172 million | 5.160 | 5 minutes, 2.4 GB |
+| 0.999999999 | 100 | 100 | 2.575 to 7.281 | 0.3 ms |
+| 0.999999999 | 50 million | 50 million | the same, to every digit | 80 s, 2.7 GB |
+
+- **An ordinary budget can leave the wrong action.** With hints that are right 70% of the time, a discount of 0.999999 and 10,000 backups, it opens right after three hints of left, for 1.97. Listening again is worth 3.47. It does say `:out_of_budget`, with a wide gap.
+- **A large model meets it sooner.** test/rock_sample.stet's model at 0.9999 had exactly the same bounds, 34.82 to 49.93, after 1,000, 5,000 and 10,000 backups. At 0.999, 5,000 backups gave 48.38 to 49.28.
+- **How it differs from the review above:** its stall needed many small calls, and its slow machine never ends, so it really has a long horizon. This is one call, on a task with a short one.
+
+### For the owner to decide
+- **Should the search be able to explore the actions on a list?** A policy with a gap of 0 can choose far worse than it might from a list, even at the starting belief. That follows the ticket's rule of the highest lower bound, and `action_bounds_among` shows the wide bounds, but README.md doesn't warn of it.
+  - Take the states `whole`, `apart`, `mended` and `gone`, with one observation, a discount of 0.95 and a start of `whole`. `sell` earns 100, or 0 when apart, and `scrap` earns 10. Both lead to `gone`, where nothing earns or changes. `mend` earns 0, and goes from `whole` to `apart` to `mended`, where it stays.
+  - If I can't sell today, `action_among` scraps for 10. Mending is worth 90.25, but its bounds are 9.5 to 90.25. `resume` at that belief makes no backup, even with a target of 0. Going on from `apart` puts it right, but I have to work that belief out.
+  - On 1,566 random problems that were solved to the target, leaving out the best action gave a choice that was worse than another on the list by over 0.01 in 45.
+- **Should `resume` take an updater's exact belief?** As README.md warns, the updater that it returns lacks odds that are too small for a float. After 450 hints of left, going on, and then 440 of right, my own updater was 99.999997% sure of left. The solution's was as sure of right, with no warning. After 400 hints they agreed.
+- **Should `update` take longer for an observation that's declared later?** On a dense model with 1,000 states and 5,000 observations, one update took 0.02 s for the first observation, and 4 s for the last.
