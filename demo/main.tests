@@ -18,8 +18,8 @@ test "the plan runs, inspects when in doubt, and repairs when sure" {
     """
 }
 
-test "a worn machine that can't be repaired is inspected" {
-  model = Model.new(
+fn upkeep(discount: F64) -> Model<Machine, Job, Hint> {
+  Model.new(
     states: Machine.all,
     actions: Job.all,
     observations: Hint.all,
@@ -27,10 +27,12 @@ test "a worn machine that can't be repaired is inspected" {
     transition: transition,
     observation: observation,
     reward: reward,
-    discount: 0.95,
+    discount: discount,
   )
+}
 
-  policy = pomdp.solve(model, max_backups: 10_000, target_gap: 0.01).policy
+test "a worn machine that can't be repaired is inspected" {
+  policy = pomdp.solve(upkeep(discount: 0.95), max_backups: 10_000, target_gap: 0.01).policy
   worn = [(Machine.worn, 1.0)]
   expect policy.action(worn) == :repair
   expect policy.action_among(worn, [:run, :inspect]) == :inspect
@@ -39,4 +41,16 @@ test "a worn machine that can't be repaired is inspected" {
   })
 
   expect reported == ["run 72.236 to 72.247", "inspect 76.236 to 76.247"]
+}
+
+test "small calls add up at a discount of 0.999, and it inspects when in doubt" {
+  var solution = pomdp.solve(upkeep(discount: 0.999), max_backups: 50, target_gap: 100.0)
+  for _ in 1..10_000 {
+    if solution.stop_reason != :out_of_budget { break }
+    solution = pomdp.resume(solution.policy, max_backups: 50, target_gap: 100.0)
+  }
+
+  expect solution.stop_reason == :reached_target
+  expect solution.lower <= 5918.45 and solution.upper >= 5918.35
+  expect solution.policy.action([(:good, 0.7), (:worn, 0.3)]) == :inspect
 }
