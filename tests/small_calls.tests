@@ -1,5 +1,7 @@
 // Small calls add up to what one large call can do.
 import pomdp { Model, Policy, Solution }
+import random
+import ./plain
 import ./tiger { Move, Side }
 
 // Goes on while it's out of budget, and gives up once it has made `limit` backups in all.
@@ -35,4 +37,44 @@ test "so it does at a discount of 0.99" {
   solution = in_small_calls(tiger.model(discount: 0.99), budget: 50, limit: 50_000)
   expect solution.stop_reason == :reached_target
   expect solution.lower <= 106.0965 and solution.upper >= 106.0955
+}
+
+type Budget = Int where 1 <= it <= 8
+
+// Each call has its own budget, up to `most`. It may follow a restart, and a report on another
+// belief, and it may take its belief from the last solution, which can move that by a rounding.
+test "small calls at any belief reach the gap that one large call does" (seed: u32, most: Budget) {
+  var rng = random.new(seed)
+  problem = plain.random_problem(edit rng, rng.between(1, 4), 0.99 * rng.float())
+  model = problem.model()
+  begun = pomdp.solve(model, rng.below(5), max_sweeps: [1, 1000][rng.below(2)]).policy
+  root = plain.numbered(plain.random_odds(edit rng, problem.start.size))
+  target = pomdp.resume(begun, 150, target_gap: 1e-9, belief: root).gap + 1e-9
+
+  var solution = pomdp.resume(begun, 0, target, root), total = 0
+  while solution.stop_reason == :out_of_budget and total < 10_000 {
+    var policy = solution.policy
+    if rng.below(4) == 0 { policy = Policy.load(policy.save(), model) }
+    if rng.below(4) == 0 { policy = pomdp.resume(policy, max_backups: 0).policy }
+    budget = rng.between(1, most)
+    belief = if rng.below(2) == 0 { root } else { solution.updater.belief() }
+    solution = pomdp.resume(policy, budget, target, belief)
+    expect solution.backups <= budget
+    total += solution.backups
+  }
+
+  expect solution.stop_reason == :reached_target
+}
+
+// The earlier calls have wider targets, which mustn't be mistaken for the limit of floats.
+test "small calls with a target of 0 end, and only at a rounding error" (budget: Budget) {
+  var solution = pomdp.solve(tiger.model(discount: each(0.3, 0.6)), max_backups: 0)
+  for target in [3.0, 1.0, 0.1, 1e-3, 1e-6, 0.0] {
+    for _ in 0..10_000 {
+      solution = pomdp.resume(solution.policy, budget, target)
+      if solution.stop_reason != :out_of_budget { break }
+    }
+
+    expect solution.stop_reason != :out_of_budget and solution.gap <= max(target, 1e-12)
+  }
 }
