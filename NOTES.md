@@ -14,6 +14,7 @@
 8. Going on never loosens any action's bounds at any belief, apart from rounding, and the policy that I gave it stays as it was.
 9. When I give a list, the action that I get is always one that I listed.
 10. With every action listed, the action and the bounds are exactly those that I get without a list.
+11. Going on again and again at one belief, with any budget of 1 or more, reaches any target that one large call can, apart from rounding. That's so with saving and loading between the calls too.
 
 ## Other rules
 - An action's lower bound looks one step ahead. It's the action's expected reward now, plus the discounted lower bound at each belief that it may lead to. So every action has one at every belief.
@@ -28,6 +29,7 @@
 - `belief()` lists each state that's still possible, in the order declared. One that's too unlikely for a float shows as 5e-324, the smallest float, and the updater still remembers its odds. Passing that list to `set_belief` keeps the state possible, at 5e-324.
 - If rounding puts an upper bound below its lower bound, the two are reported as equal.
 - The same calls always give the same solution, with or without saving and loading between them. Two calls needn't match one call with both budgets.
+- A small call that carries on an earlier call's search may leave the bounds at its own belief as they were, until a later call finishes that search. Beliefs that differ only by rounding count as the same one for this.
 - A policy loads only with the same model. The refusal names the first that differs of the states, actions, observations, discount, transition odds, observation odds and rewards. The starting belief may differ.
 - States, actions and observations are the same if they print the same, in the same order. Numbers are compared exactly, as the model keeps them, so odds are compared after scaling. 0 and -0 are the same number.
 - A belief is restored into any updater with the same states.

@@ -125,6 +125,7 @@ fn after_restart() {
 - **Damaged bytes** fail with `:damaged`. That covers bytes that are empty, cut short, extended, changed in any one byte or of the other kind. Wider damage has to get past a 64-bit checksum.
 - **Forgery isn't caught.** Anyone can work out the checksum, and forged bytes can give wrong answers or cause a panic. So only load bytes from a place that you trust.
 - **`resume`** searches from the belief that you give, or else from the starting belief of the model that the policy was solved or loaded with. The bounds, gap, stop reason and new updater are for that belief. Its budget and `backups` count this call alone, and the policy that you gave it stays as it was.
+- **Small calls add up.** Going on again and again at one belief, with any budget of 1 or more, reaches any target that one large call can, apart from rounding, though not always in as many backups. The policy remembers where its search had got to, and saves that too. It remembers one search, so a backup for another belief makes it start that search afresh, and small calls that take turns between beliefs may stall.
 - **`resume` makes no sweeps,** so choose `max_sweeps` and `target_gap` with care in the first `solve`, where both limit the work on the starting bounds.
 - **Keep your own updater** after `resume`, as above. The solution's updater begins from a list of floats, so it lacks any odds that are too small for one.
 
@@ -151,7 +152,7 @@ These are the rules:
 - **The limits.** The search ends. It reports exactly how many backups it made, and that's within the budget. Each starting bound takes at most `max_sweeps` passes. `resume` makes no sweeps, and `Policy.load` makes no sweeps or backups.
 - **The report.** `lower` and `upper` are the returned policy's own bounds at the starting belief, with `upper` raised to `lower` if they crossed. `gap` is their difference, and isn't negative.
 - **The reason for stopping.** It's `:reached_target` exactly when the gap is within the target, and `:out_of_budget` only when the whole budget was spent. That `:out_of_precision` means floats can't close the gap is only tested.
-- **Going on.** `resume` begins with the given policy's bounds, and keeps its model. The three rules above hold for it too, at the belief that you give or else the model's start. If the bounds already meet the target, it makes no backup, and with no backups they stay the same. That it never loosens a bound is only tested. Progress isn't proved, and repeated calls with a small budget can stall with a wide gap (see REVIEWS.md).
+- **Going on.** `resume` begins with the given policy's bounds, and keeps its model. The three rules above hold for it too, at the belief that you give or else the model's start. If the bounds already meet the target, it makes no backup, and with no backups they stay the same. That it never loosens a bound, and that small calls add up, are only tested.
 - **Saving.** Bytes that come back as they were saved are never refused as damaged. They're accepted exactly when the fingerprints match, and the policy's bounds or the belief are then exactly as they were.
 - **The choice.** `action_bounds` reports every action. The policy picks the one with the highest lower bound in that report, and the first declared if several are equal.
 - **The choice from a list.** `action_bounds_among` reports each listed action once, in the order declared, and no other. `action_among` picks from that report in the same way, so you always get an action that you listed. With every action listed, the action and the bounds are exactly those with no list.
@@ -169,6 +170,7 @@ These are the rules:
 ## What's only tested
 - The best value is between the bounds, each action's value is between its own, and the policy earns its lower bound. These are compared with plain, independent solvers on random problems, and with the tiger problem's published value. They're also tried with rare states and observations whose odds go down to 1e-290, with stakes to match. They hold apart from rounding, which grows with the rewards and as the discount nears 1.
 - After chains of going on, saving and loading on random problems, the best value is still between the bounds, the policy still earns its lower bound, and no action's bounds have loosened by more than rounding. Saving and loading between calls changes no answer.
+- Calls with budgets as small as 1 reach the gap that one large call does, on random problems and beliefs, with saving and loading in between.
 - Damaged bytes are refused. That's tried with every shorter beginning, every added byte and every change to one byte, for a policy and a belief.
 - A refusal to load names the first part that differs, and bytes from an earlier run still load.
 - Actions whose lower bounds differ only by rounding tie, and a real lead still wins. They also tie when a better action is left off the list.

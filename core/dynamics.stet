@@ -44,6 +44,18 @@ pub fn step_rounding(terms: Int, magnitude: F64) -> F64 {
   roundings_per_term * F64(terms) * max(magnitude * F64.epsilon(), smallest_float)
 }
 
+// Two beliefs are alike if one step's rounding could be all that parts them, in each state.
+pub fn is_alike(one: Distribution, other: Distribution) -> Bool {
+  if one.size != other.size { return false }
+  for i, state in one {
+    allowance = step_rounding(one.size, state.probability)
+    if state.index != other[i].index { return false }
+    if not state.probability.is_near(other[i].probability, allowance) { return false }
+  }
+
+  true
+}
+
 // Returns a generous limit on how far rounding can move a bound. A step's sums have at most a term
 // for each state or observation, and the errors of later steps add up as their rewards do.
 pub fn Dynamics.max_rounding(self) -> F64 {

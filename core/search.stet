@@ -4,13 +4,9 @@
 import ./dynamics { Dynamics }
 import ./lower { LowerBound }
 import ./odds { Distribution }
-import ./ranking { first_highest }
 import ./sweeps { Effort, SweepLimit, bracket }
+import ./trial { Trial }
 import ./upper { UpperBound }
-
-// Each trial goes deep enough to leave this part of the gap. Aiming for the target at once would
-// spend a small budget on beliefs that are too far off to matter yet.
-const trial_aim = 0.95
 
 // The starting bounds are worked out to within this part of the target gap.
 const sweep_aim = 0.1
@@ -23,7 +19,12 @@ pub type StopReason =
   // What's left of the gap is too small for floats to close.
   | out_of_precision
 
-pub data Bounds { lower: LowerBound, upper: UpperBound }
+pub data Bounds {
+  lower: LowerBound,
+  upper: UpperBound,
+  // The trial that the last backup's budget didn't cover, for the next call at the same root.
+  unfinished: Trial? = none,
+}
 
 pub data Outcome { bounds: Frozen<Bounds>, backups: Size, stop_reason: StopReason }
 
@@ -68,62 +69,76 @@ pub fn tighten(
   claim if result.stop_reason == :out_of_precision { last Bounds.back_up returned false }
   claim (result.stop_reason == :reached_target) == (result.bounds.gap(root) <= target_gap)
 
-  var backups = 0, is_improving = true
+  var backups = 0, is_stuck = false
   loop {
     decreases max_backups - backups
 
-    gap = bounds.gap(root)
-    if gap <= target_gap {
+    if bounds.gap(root) <= target_gap {
       return Outcome { bounds, backups, stop_reason: :reached_target }
+    }
+
+    if is_stuck {
+      return Outcome { bounds, backups, stop_reason: :out_of_precision }
     }
 
     if backups == max_backups {
       return Outcome { bounds, backups, stop_reason: :out_of_budget }
     }
 
-    // Nothing here is random, so a trial that changed nothing would only be repeated.
-    if not is_improving {
-      return Outcome { bounds, backups, stop_reason: :out_of_precision }
-    }
-
-    path = bounds.explore(dynamics, root, max(trial_aim * gap, target_gap), max_backups - backups)
-    is_improving = false
-    for belief in reverse path {
-      if bounds.edit_value(own => own.back_up(dynamics, belief)) { is_improving = true }
-      backups += 1
-    }
+    budget = max_backups - backups
+    progress = bounds.edit_value(own => own.run_trial(dynamics, root, budget, target_gap))
+    backups += progress.backups
+    is_stuck = progress.is_stuck
   }
 }
 
-fn Bounds.gap(self, belief: Distribution) -> F64 { @upper.at(belief) - @lower.at(belief) }
+data Progress { backups: Size, is_stuck: Bool }
 
-// Returns a path of beliefs from the root. It follows the most promising action and then the
-// observation that adds most to the gap, until what's left couldn't keep the root's gap above
-// `aim`.
-fn Bounds.explore(
-  self,
+// Makes the backups of one trial, or as many of them as the budget allows.
+//
+// A new trial is cut short to fit the budget, so that even a lone small call gains at its root.
+// Such trials may never get deep enough to close the gap, so each is followed by a whole one, which
+// takes as many calls as it needs.
+fn Bounds.run_trial(
+  edit self,
   dynamics: Dynamics,
   root: Distribution,
-  aim: F64,
-  max_size: Size,
-) -> List<Distribution> {
-  require max_size >= 1
+  budget: Size,
+  target_gap: Gap,
+) -> Progress {
+  require budget >= 1
 
-  claim 1 <= result.size <= max_size
+  claim terminates
+  claim 1 <= result.backups <= budget and result.backups == Bounds.back_up.calls.size
+  claim LowerBound.improve.calls.size == result.backups
+  claim UpperBound.improve.calls.size == result.backups
+  claim if result.is_stuck { last Bounds.back_up returned false }
 
-  var path: List<Distribution> = [root], allowed_gap = aim
-  while path.size < max_size {
-    allowed_gap /= dynamics.discount
-    prospects = dynamics.prospects(path[path.size - 1])
-    branches = prospects[first_highest(@upper.of_actions(prospects))].branches
-    excesses = branches.map(branch => branch.probability * (@gap(branch.belief) - allowed_gap))
-    widest = first_highest(excesses)
-    if excesses[widest] <= 0.0 { break }
-    path.push(branches[widest].belief)
+  is_carried = @unfinished is some(earlier) and earlier.is_from(root)
+  if not is_carried { @unfinished = none }
+
+  var trial = @unfinished.take() else Trial(self, root, target_gap), backups = 0
+  loop {
+    decreases budget - backups
+
+    room = if is_carried { Size.largest() } else { budget - backups }
+    belief = trial.next(self, dynamics, room)
+    if @back_up(dynamics, belief) { trial.has_improved = true }
+    backups += 1
+    if trial.is_over() or backups == budget { break }
   }
 
-  path
+  is_stuck = trial.was_futile(target_gap)
+  if trial.was_cut_short() {
+    @unfinished = Trial(self, root, target_gap)
+  } else if not trial.is_over() {
+    @unfinished = trial
+  }
+
+  Progress { backups, is_stuck }
 }
+
+pub fn Bounds.gap(self, belief: Distribution) -> F64 { @upper.at(belief) - @lower.at(belief) }
 
 // This is the step that the budget counts. Returns whether it tightened either bound.
 fn Bounds.back_up(edit self, dynamics: Dynamics, belief: Distribution) -> Bool {

@@ -78,3 +78,18 @@ test "small calls with a target of 0 end, and only at a rounding error" (budget:
     expect solution.stop_reason != :out_of_budget and solution.gap <= max(target, 1e-12)
   }
 }
+
+test "a lone backup gains at the belief that it's given, whatever the last call left unfinished" {
+  policy = pomdp.solve(tiger.model(), max_backups: each(0, 1, 3)).policy
+  belief = tiger.left_by(0.99)
+  before = pomdp.resume(policy, max_backups: 0, belief: belief)
+  expect pomdp.resume(policy, max_backups: 1, belief: belief).lower > before.lower + 1.0
+}
+
+test "a trial that's far deeper than any budget doesn't hold up a call" {
+  var solution = pomdp.solve(tiger.model(discount: 1.0 - 1e-16), max_backups: 1)
+  for _ in 0..100 {
+    solution = pomdp.resume(solution.policy, max_backups: 1)
+    expect solution.backups == 1
+  }
+}

@@ -1,0 +1,85 @@
+// A walk down from a root belief and back up, which says where each backup goes. It's taken one
+// backup at a time, so a call can leave it for the next to finish.
+
+import bytes { Bytes }
+import ./dynamics { Dynamics, is_alike }
+import ./odds { Distribution }
+import ./ranking { first_highest }
+import ./search { Bounds, Gap }
+
+// Each trial goes deep enough to leave this part of the gap. Aiming for the target at once would
+// spend a small budget on beliefs that are too far off to matter yet.
+const trial_aim = 0.95
+
+// Past this depth, a trial also makes a backup at each belief on its way down. So a call's work is
+// in line with its budget, however deep the trial goes.
+const long_trial = 16
+
+type Stage = descending | returning | cut_short
+
+pub type Trial {
+  // The beliefs that it has yet to come back through, beginning with the root.
+  path: List<Distribution>,
+  // The gap at the deepest of them that would be small enough for its aim.
+  allowed_gap: F64,
+  target_gap: F64,
+  stage: Stage,
+  pub has_improved: Bool,
+}
+
+pub Trial is Bytes
+
+pub fn Trial.new(bounds: Bounds, root: Distribution, target_gap: Gap) -> Trial {
+  allowed_gap = max(trial_aim * bounds.gap(root), target_gap)
+  Trial { path: [root], allowed_gap, target_gap, stage: :descending, has_improved: false }
+}
+
+pub fn Trial.is_from(self, root: Distribution) -> Bool {
+  @path.first() is some(own) and is_alike(own, root)
+}
+
+pub fn Trial.is_over(self) -> Bool { @path.is_empty() }
+
+pub fn Trial.was_cut_short(self) -> Bool { @stage == :cut_short }
+
+// The same bounds always give the same trial, so a whole one that changed nothing would only be
+// repeated. But one that had a wider target says nothing about this target.
+pub fn Trial.was_futile(self, target_gap: Gap) -> Bool {
+  @is_over() and not @was_cut_short() and not @has_improved and @target_gap <= target_gap
+}
+
+// Returns the belief for the next backup. It turns back in time to end within `room` backups.
+pub fn Trial.next(edit self, bounds: Bounds, dynamics: Dynamics, room: Size) -> Distribution {
+  claim terminates
+
+  while @stage == :descending {
+    decreases room - @path.size
+
+    if @path.size >= room {
+      @stage = :cut_short
+      break
+    }
+
+    @allowed_gap /= dynamics.discount
+    deeper = @deeper(bounds, dynamics) else {
+      @stage = :returning
+      break
+    }
+
+    @path.push(deeper)
+    if long_trial < @path.size < room { return deeper }
+  }
+
+  @path.pop() else panic("a trial that's over isn't asked for more")
+}
+
+// Follows the most promising action and then the observation that adds most to the gap. Returns
+// none if what's left couldn't keep the root's gap above the aim.
+fn Trial.deeper(self, bounds: Bounds, dynamics: Dynamics) -> Distribution? {
+  prospects = dynamics.prospects(@path[@path.size - 1])
+  branches = prospects[first_highest(bounds.upper.of_actions(prospects))].branches
+  excesses = branches.map(branch => branch.probability * (bounds.gap(branch.belief) - @allowed_gap))
+  widest = first_highest(excesses)
+  if excesses[widest] <= 0.0 { return none }
+  branches[widest].belief
+}
