@@ -36,3 +36,22 @@ pub fn model(
     discount: discount,
   )
 }
+
+pub type Round = behind(Side) | over
+
+// The tiger, played once. Opening a door ends the game, and nothing is earned after that.
+pub fn played_once(discount: F64, accuracy: F64 = 0.85) -> Model<Round, Move, Side> {
+  Model<Round, Move, Side>.new(
+    states: [:behind(:left), :behind(:right), :over],
+    actions: Move.all,
+    observations: Side.all,
+    start: [(:behind(:left), 0.5), (:behind(:right), 0.5)],
+    transition: (round, move) => [(if move == :listen { round } else { :over }, 1.0)],
+    observation: (round, _) => match round {
+      :behind(tiger) => left_by(if tiger == :left { accuracy } else { 1.0 - accuracy })
+      :over => even
+    },
+    reward: (round, move) => if round is :behind(tiger) { reward(tiger, move) } else { 0.0 },
+    discount: discount,
+  )
+}
