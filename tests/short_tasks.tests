@@ -1,5 +1,6 @@
 // A task that ends in a few steps is quick to solve, however near 1 the discount is.
 import pomdp { Model }
+import random
 import ./tiger { Side }
 
 test "the tiger, played once, reaches its target at a discount near 1" {
@@ -89,4 +90,43 @@ test "it's as quick if waiting is free" { expect_solved(Game { step_cost: 0.0 },
 
 test "it's as quick if no one action, repeated, would end the game" {
   expect_solved(Game { rooms: 3 }, best: 3.15992)
+}
+
+// Works out the best plain total, from the last hint back. Each value is for a count of hints of
+// left among those heard, and is weighted by the odds of hearing them in one order.
+fn Game.best_total(self) -> F64 {
+  [left, right] = @accuracies
+  most_hints = 100
+  var later = List.filled(most_hints + 2, -F64.infinity())
+  for heard in reverse 0..=most_hints {
+    later = List.filled_by(heard + 1, lefts => {
+      on_left = 0.5 * left.powi(lefts) * (1.0 - left).powi(heard - lefts)
+      on_right = 0.5 * (1.0 - right).powi(lefts) * right.powi(heard - lefts)
+      opening = 10.0 * max(on_left, on_right) - 100.0 * min(on_left, on_right)
+      fee = (on_left + on_right) * @listening_cost / (1.0 - @silence)
+      best = max(opening, later[lefts] + later[lefts + 1] - fee)
+      if @step_cost == 0.0 { max(best, 0.0) } else { best }
+    })
+  }
+
+  later[0] - @step_cost * F64(@rooms - 1)
+}
+
+type Nines = Int where 7 <= it <= 12
+
+test "any short game is solved on one budget, with any count of nines" (seed: u32, nines: Nines) {
+  var rng = random.new(seed)
+  accuracy = 0.8 + 0.15 * rng.float()
+  game = Game {
+    accuracies: [accuracy, if rng.below(2) == 0 { accuracy } else { 0.8 + 0.15 * rng.float() }],
+    silence: [0.0, 0.3, 0.6][rng.below(3)],
+    rooms: rng.between(1, 3),
+    listening_cost: 0.5 + rng.float(),
+    step_cost: [0.0, 1e-4, 1.0][rng.below(3)],
+  }
+
+  solution = pomdp.solve(game.model(1.0 - 0.1.powi(nines)), max_backups: 50_000, target_gap: 0.25)
+  expect solution.stop_reason == :reached_target
+  best = game.best_total()
+  expect solution.lower <= best + 0.001 and solution.upper >= best - 0.001
 }
