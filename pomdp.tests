@@ -30,6 +30,13 @@ test "the bounds cross only by rounding" (seed: u32, max_backups: Budget, max_sw
   }
 }
 
+test "nor do they cross further where the search goes in circles" (seed: u32) {
+  var rng = random.new(seed)
+  problem = plain.circling_problem(edit rng, rng.between(1, 6), 0.999)
+  policy = solve(problem.model(), 500, 0.0, max_sweeps: [1, 1000][rng.below(2)]).policy
+  expect crossing(policy, problem.start) <= 100.0 * rounding
+}
+
 test "the crossing that's let pass in an ordinary problem is tiny" {
   expect 0.0 < solve(tiger.model(), max_backups: 0).policy.max_rounding < 1e-8
 }

@@ -142,3 +142,27 @@ pub fn Effects.values(self, discount: F64, next_values: [F64]) -> List<F64> {
     @rewards[state] + discount * mean(@transitions[state], next_values)
   })
 }
+
+// Returns the lowest reward that repeating the action can ever lead to, from each state.
+pub fn Effects.worst_rewards_ahead(self) -> List<F64> {
+  var sources = List.filled(@rewards.size, List<Size>())
+  for state, row in @transitions {
+    for next in row { sources[next.index].push(state) }
+  }
+
+  // The lowest rewards spread back first, so each state is lowered, and taken up, once at most.
+  var worst = copy @rewards
+  for origin in List.filled_by(worst.size, state => state).sorted_by(state => @rewards[state]) {
+    var pending: List<Size> = [origin]
+    for _ in 0..worst.size {
+      state = pending.pop() else break
+      for source in sources[state] {
+        if worst[source] <= worst[state] { continue }
+        worst[source] = worst[state]
+        pending.push(source)
+      }
+    }
+  }
+
+  worst
+}

@@ -39,7 +39,7 @@ pub fn LowerBound.for_choosing(self, belief: Distribution, prospects: [Prospect]
 }
 
 // An action's bound has sums over the states now, the observations, and the states after each.
-fn LowerBound.rounding(self, belief: Distribution, prospect: Prospect) -> F64 {
+pub fn LowerBound.rounding(self, belief: Distribution, prospect: Prospect) -> F64 {
   var widest = 0, later = 0.0
   for branch in prospect.branches {
     widest = max(widest, branch.belief.size)
@@ -67,7 +67,29 @@ pub fn LowerBound.improve(
     sequels[branch.observation] = @plans.highest_plane(branch.belief)
   }
 
-  plane = @plan_values(dynamics.actions[best], dynamics.discount, sequels)
+  @add_if_better(@plan_values(dynamics.actions[best], dynamics.discount, sequels), belief)
+}
+
+// Adds the plans that repeat one action forever and raise the bound at this belief, and returns
+// whether there were any. The first plans do the same, but with too few sweeps they're charged in
+// every state for a cost in any, even where the task is over. These only count what can be reached.
+pub fn LowerBound.improve_by_repeating(
+  edit self,
+  dynamics: Dynamics,
+  belief: Distribution,
+) -> Bool {
+  horizon = 1.0 / (1.0 - dynamics.discount)
+  var has_risen = false
+  for action in dynamics.actions {
+    if mean(belief, action.rewards) * horizon <= @at(belief) { continue }
+    plane = action.worst_rewards_ahead().map(reward => reward * horizon)
+    if @add_if_better(plane, belief) { has_risen = true }
+  }
+
+  has_risen
+}
+
+fn LowerBound.add_if_better(edit self, plane: [F64], belief: Distribution) -> Bool {
   is_better = mean(belief, plane) > @at(belief)
   if is_better { @plans.add(plane) }
   is_better

@@ -5,7 +5,7 @@ import ./dynamics { Dynamics }
 import ./lower { LowerBound }
 import ./odds { Distribution }
 import ./sweeps { Effort, SweepLimit, bracket }
-import ./trial { Trial }
+import ./trial { Trial, long_trial }
 import ./upper { UpperBound }
 
 // The starting bounds are worked out to within this part of the target gap.
@@ -123,7 +123,7 @@ fn Bounds.run_trial(
 
     room = if is_carried { Size.largest() } else { budget - backups }
     belief = trial.next(self, dynamics, room)
-    if @back_up(dynamics, belief) { trial.has_improved = true }
+    if @back_up(dynamics, belief, trial.lap()) { trial.has_improved = true }
     backups += 1
     if trial.is_over() or backups == budget { break }
   }
@@ -140,10 +140,21 @@ fn Bounds.run_trial(
 
 pub fn Bounds.gap(self, belief: Distribution) -> F64 { @upper.at(belief) - @lower.at(belief) }
 
-// This is the step that the budget counts. Returns whether it tightened either bound.
-fn Bounds.back_up(edit self, dynamics: Dynamics, belief: Distribution) -> Bool {
+// This is the step that the budget counts. Returns whether it tightened either bound at the belief.
+// `lap` is empty, or has the beliefs that led here and then this one.
+fn Bounds.back_up(
+  edit self,
+  dynamics: Dynamics,
+  belief: Distribution,
+  lap: [Distribution],
+) -> Bool {
+  // Where nothing changes, looking one step ahead only shrinks a bound's error by the discount.
+  // These two look to the end at once. They cost more, so they're kept for long trials.
+  has_leapt = lap.size >= long_trial and @lower.improve_by_repeating(dynamics, belief)
+  has_dropped = @upper.improve_by_circle(dynamics, lap)
+
   prospects = dynamics.prospects(belief)
   has_risen = @lower.improve(dynamics, belief, prospects)
   has_fallen = @upper.improve(belief, prospects)
-  has_risen or has_fallen
+  has_leapt or has_dropped or has_risen or has_fallen
 }

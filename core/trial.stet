@@ -2,6 +2,7 @@
 // backup at a time, so a call can leave it for the next to finish.
 
 import bytes { Bytes }
+import random
 import ./dynamics { Dynamics, is_alike }
 import ./odds { Distribution }
 import ./ranking { first_highest }
@@ -12,8 +13,11 @@ import ./search { Bounds, Gap }
 const trial_aim = 0.95
 
 // Past this depth, a trial also makes a backup at each belief on its way down. So a call's work is
-// in line with its budget, however deep the trial goes.
-const long_trial = 16
+// in line with its budget, however deep the trial goes, and the gaps close as it goes in circles.
+pub const long_trial = 16
+
+// Each belief in a lap is compared with the others, so this limits the work of one backup.
+const longest_lap = 128
 
 type Stage = descending | returning | cut_short
 
@@ -73,13 +77,34 @@ pub fn Trial.next(edit self, bounds: Bounds, dynamics: Dynamics, room: Size) -> 
   @path.pop() else panic("a trial that's over isn't asked for more")
 }
 
-// Follows the most promising action and then the observation that adds most to the gap. Returns
-// none if what's left couldn't keep the root's gap above the aim.
+// Returns the last beliefs on a long trial's way down, which it may be circling among. A lap ends
+// at each multiple of its size, which is a power of 2, so the costly long ones are rare.
+pub fn Trial.lap(self) -> [Distribution] {
+  size = if @stage == :descending { min(@path.size & -@path.size, longest_lap) } else { 0 }
+  @path.last_items(size)
+}
+
+// Follows the most promising action, and then an observation that adds to the gap. Returns none if
+// what's left couldn't keep the root's gap above the aim.
 fn Trial.deeper(self, bounds: Bounds, dynamics: Dynamics) -> Distribution? {
-  prospects = dynamics.prospects(@path[@path.size - 1])
-  branches = prospects[first_highest(bounds.upper.of_actions(prospects))].branches
-  excesses = branches.map(branch => branch.probability * (bounds.gap(branch.belief) - @allowed_gap))
-  widest = first_highest(excesses)
-  if excesses[widest] <= 0.0 { return none }
-  branches[widest].belief
+  belief = @path[@path.size - 1]
+  prospects = dynamics.prospects(belief)
+  prospect = prospects[first_highest(bounds.upper.of_actions(prospects))]
+  excesses = prospect.branches.map(branch => {
+    branch.probability * (bounds.gap(branch.belief) - @allowed_gap)
+  })
+
+  if @path.size < long_trial {
+    widest = first_highest(excesses)
+    if excesses[widest] <= 0.0 { return none }
+    return prospect.branches[widest].belief
+  }
+
+  // The widest branches can form a circle that only the discount would end. So a long trial turns
+  // back once the branches are narrow enough on average, and otherwise gives each its chance. The
+  // depth is the seed, so the same bounds still give the same trial.
+  if excesses.sum() <= bounds.lower.rounding(belief, prospect) { return none }
+  var rng = random.new(@path.size)
+  drawn = rng.weighted(excesses.map(excess => max(excess, 0.0))) else panic("some excess is left")
+  prospect.branches[drawn].belief
 }

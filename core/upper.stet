@@ -5,7 +5,7 @@
 // corners, where the state is certain, which is known as the sawtooth bound.
 
 import bytes { Bytes }
-import ./dynamics { Dynamics, Prospect }
+import ./dynamics { Dynamics, Prospect, is_alike }
 import ./envelope { Envelope }
 import ./odds { Distribution, mean }
 import ./ranking { highest }
@@ -115,7 +115,43 @@ pub fn UpperBound.of_actions(self, prospects: [Prospect]) -> List<F64> {
 
 // Records the best action's bound at this belief, if that lowers the bound. Returns whether it did.
 pub fn UpperBound.improve(edit self, belief: Distribution, prospects: [Prospect]) -> Bool {
-  value = @padded(belief, highest(@of_actions(prospects)))
+  @record(belief, highest(@of_actions(prospects)))
+}
+
+// If a path goes in a circle, this lowers the bound at its last belief to that of the best way out,
+// or of staying in forever. Returns whether it did.
+//
+// Take whichever belief of the circle is worth most. Its best action either leaves, or leads to one
+// that's worth no more. So it's worth at most what that action would earn if it could be repeated
+// until it left. That holds for any set of beliefs.
+pub fn UpperBound.improve_by_circle(edit self, dynamics: Dynamics, path: [Distribution]) -> Bool {
+  var circle = List<Distribution>()
+  for belief in reverse path {
+    if not is_among(belief, circle) { circle.push(belief) }
+  }
+
+  if circle.size == path.size { return false }
+
+  var best = -F64.infinity()
+  for belief in circle {
+    for Prospect { reward, discount, branches } in dynamics.prospects(belief) {
+      exits = branches.filter(branch => not is_among(branch.belief, circle))
+      each_time = reward + discount * exits.sum(exit => exit.probability * @at(exit.belief))
+      best =
+        max(best, each_time / (1.0 - discount + discount * exits.sum(exit => exit.probability)))
+    }
+  }
+
+  @record(circle[0], best)
+}
+
+fn is_among(belief: Distribution, others: [Distribution]) -> Bool {
+  others.any(other => is_alike(belief, other))
+}
+
+// Takes in a bound on the value at this belief, and returns whether it was lower than the last.
+fn UpperBound.record(edit self, belief: Distribution, bound: F64) -> Bool {
+  value = @padded(belief, bound)
   before = @at(belief)
   if value >= before { return false }
   if belief is [certain] { @lower_corner(certain.index, value) } else { @add_point(belief, value) }

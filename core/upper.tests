@@ -50,3 +50,12 @@ test "a backup never raises the bound anywhere" (points: List<u8>, probe: u8) {
     expect upper.at(left_by(F64(probe) / 255.0)) <= before + 1e-12
   }
 }
+
+test "a circle is worth its best way out, however near 1 the discount is" {
+  // Listening tells nothing, so it leads back to the same belief, and the doors lead to even odds.
+  dynamics = tiger(accuracy: 0.5, discount: 0.999999999)
+  var upper = flat(1000.0)
+  expect not upper.improve_by_circle(dynamics, [left_by(0.25), left_by(0.75)])
+  expect upper.improve_by_circle(dynamics, [left_by(0.75), left_by(0.75)])
+  expect upper.at(left_by(0.75)).is_near(0.75 * 10.0 - 0.25 * 100.0 + 1000.0, 1e-5)
+}

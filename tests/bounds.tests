@@ -1,6 +1,6 @@
 // Compares the solver with slow, plain solvers on random problems.
-import pomdp
-import random
+import pomdp { Policy }
+import random { Rng }
 import ./plain
 import ./two_states
 
@@ -72,6 +72,17 @@ test "each step keeps the policy's promise" (seed: u32, max_backups: Budget, max
   var rng = random.new(seed)
   problem = plain.random_problem(edit rng, rng.between(2, 6), 0.99 * rng.float())
   policy = pomdp.solve(problem.model(), max_backups, max_sweeps: max_sweeps).policy
+  expect_promise_kept(problem, policy, edit rng)
+}
+
+test "so it does where the search goes in circles" (seed: u32) {
+  var rng = random.new(seed)
+  problem = plain.circling_problem(edit rng, rng.between(2, 6), 0.999)
+  policy = pomdp.solve(problem.model(), max_backups: 300, max_sweeps: 1).policy
+  expect_promise_kept(problem, policy, edit rng)
+}
+
+fn expect_promise_kept(problem: plain.Problem, policy: Policy<Int, Int, Int>, edit rng: Rng) {
   for _ in 0..10 {
     belief = plain.random_odds(edit rng, problem.start.size)
     action = policy.action(plain.numbered(belief))
@@ -127,4 +138,13 @@ test "a forbidden action doesn't disturb the others' values" (seed: u32) {
   solution = pomdp.solve(penalized.model(), max_backups: 1_000_000, target_gap: 0.05)
   expect solution.lower <= expected.upper + rounding and solution.upper >= expected.lower - rounding
   expect solution.gap <= 0.05 and solution.policy.action(solution.updater.belief()) != 0
+}
+
+// One sweep leaves wide gaps, and so long trials.
+test "the best value is between the bounds where the search goes in circles" (seed: u32) {
+  var rng = random.new(seed)
+  problem = plain.circling_problem(edit rng, 2, 0.96)
+  best = two_states.best_value(problem)
+  solution = pomdp.solve(problem.model(), max_backups: 1000, target_gap: 1e-6, max_sweeps: 1)
+  expect solution.lower <= best.high + rounding and solution.upper >= best.low - rounding
 }

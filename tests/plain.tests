@@ -32,6 +32,22 @@ pub fn random_problem(edit rng: Rng, states: Size, discount: F64) -> Problem {
   }
 }
 
+// Its beliefs often come round again, since many of its steps are sure, show nothing or are free.
+pub fn circling_problem(edit rng: Rng, states: Size, discount: F64) -> Problem {
+  var problem = random_problem(edit rng, states, discount)
+  for action in 0..problem.rewards.size {
+    for state in 0..states {
+      next = if rng.below(2) == 0 { state } else { rng.below(states) }
+      sure = List.filled_by(states, to => if to == next { 1.0 } else { 0.0 })
+      if rng.below(4) > 0 { problem.transitions[action][state] = sure }
+      if rng.below(2) == 0 { problem.hints[action][state] = problem.hints[action][0] }
+      if rng.below(2) == 0 { problem.rewards[action][state] = 0.0 }
+    }
+  }
+
+  problem
+}
+
 // Mixes two scales of reward, from the smallest that's accepted to the largest.
 pub fn extreme_problem(edit rng: Rng) -> Problem {
   discount = [0.0, 1e-300, 0.5, 0.99, 1.0 - 1e-9, 1.0 - 1e-16][rng.below(6)]

@@ -115,6 +115,7 @@ fn Game.best_total(self) -> F64 {
 type Nines = Int where 7 <= it <= 12
 
 test "any short game is solved on one budget, with any count of nines" (seed: u32, nines: Nines) {
+  set_time_limit(120s)  // Free moves between three rooms can take 20,000 backups.
   var rng = random.new(seed)
   accuracy = 0.8 + 0.15 * rng.float()
   game = Game {
@@ -129,4 +130,10 @@ test "any short game is solved on one budget, with any count of nines" (seed: u3
   expect solution.stop_reason == :reached_target
   best = game.best_total()
   expect solution.lower <= best + 0.001 and solution.upper >= best - 0.001
+}
+
+test "a target of 0 doesn't use up an endless budget, even at a discount near 1" {
+  model = tiger.played_once(0.999999999, accuracy: each(0.7, 0.8, 0.85, 0.9))
+  solution = pomdp.solve(model, max_backups: 1 << 50, target_gap: 0.0)
+  expect solution.backups < 10_000 and solution.gap < 1e-11
 }
