@@ -1,7 +1,7 @@
 // Small calls add up to what one large call can do.
 import pomdp { Model, Policy, Solution }
-import random
-import ./plain
+import random { Rng }
+import ./plain { Problem }
 import ./tiger { Move, Side }
 
 // Goes on while it's out of budget, and gives up once it has made `limit` backups in all.
@@ -43,13 +43,11 @@ type Budget = Int where 1 <= it <= 8
 
 // Each call has its own budget, up to `most`. It may follow a restart, and a report on another
 // belief, and it may take its belief from the last solution, which can move that by a rounding.
-test "small calls at any belief reach the gap that one large call does" (seed: u32, most: Budget) {
-  var rng = random.new(seed)
-  problem = plain.random_problem(edit rng, rng.between(1, 4), 0.99 * rng.float())
+fn expect_adds_up(problem: Problem, most: Budget, rounding: F64, edit rng: Rng) {
   model = problem.model()
   begun = pomdp.solve(model, rng.below(5), max_sweeps: [1, 1000][rng.below(2)]).policy
   root = plain.numbered(plain.random_odds(edit rng, problem.start.size))
-  target = pomdp.resume(begun, 150, target_gap: 1e-9, belief: root).gap + 1e-9
+  target = pomdp.resume(begun, 150, rounding, root).gap + rounding
 
   var solution = pomdp.resume(begun, 0, target, root), total = 0
   while solution.stop_reason == :out_of_budget and total < 10_000 {
@@ -64,6 +62,19 @@ test "small calls at any belief reach the gap that one large call does" (seed: u
   }
 
   expect solution.stop_reason == :reached_target
+}
+
+test "small calls at any belief reach the gap that one large call does" (seed: u32, most: Budget) {
+  var rng = random.new(seed)
+  problem = plain.random_problem(edit rng, rng.between(1, 4), 0.99 * rng.float())
+  expect_adds_up(problem, most, rounding: 1e-9, edit rng)
+}
+
+// The values here are about 1e10.
+test "so they do where a whole trial would take millions of backups" (seed: u32, most: Budget) {
+  var rng = random.new(seed)
+  problem = plain.circling_problem(edit rng, rng.between(1, 4), 0.999999999)
+  expect_adds_up(problem, most, rounding: 0.001, edit rng)
 }
 
 // The earlier calls have wider targets, which mustn't be mistaken for the limit of floats.
