@@ -30,7 +30,7 @@
 - `belief()` lists each state that's still possible, in the order declared. One that's too unlikely for a float shows as 5e-324, the smallest float, and the updater still remembers its odds. Passing that list to `set_belief` keeps the state possible, at 5e-324.
 - If rounding puts an upper bound below its lower bound, the two are reported as equal.
 - The same calls always give the same solution, with or without saving and loading between them. Two calls needn't match one call with both budgets.
-- A small call that carries on an earlier call's search may leave the bounds at its own belief as they were, until a later call finishes that search. Beliefs that differ only by rounding count as the same one for this.
+- A call may end partway through a search that the next one carries on, so a small call may leave the bounds at its own belief as they were. Beliefs that differ only by rounding count as the same one for going on.
 - A policy loads only with the same model. The refusal names the first that differs of the states, actions, observations, discount, transition odds, observation odds and rewards. The starting belief may differ.
 - States, actions and observations are the same if they print the same, in the same order. Numbers are compared exactly, as the model keeps them, so odds are compared after scaling. 0 and -0 are the same number.
 - A belief is restored into any updater with the same states.

@@ -125,7 +125,7 @@ fn after_restart() {
 - **Damaged bytes** fail with `:damaged`. That covers bytes that are empty, cut short, extended, changed in any one byte or of the other kind. Wider damage has to get past a 64-bit checksum.
 - **Forgery isn't caught.** Anyone can work out the checksum, and forged bytes can give wrong answers or cause a panic. So only load bytes from a place that you trust.
 - **`resume`** searches from the belief that you give, or else from the starting belief of the model that the policy was solved or loaded with. The bounds, gap, stop reason and new updater are for that belief. Its budget and `backups` count this call alone, and the policy that you gave it stays as it was.
-- **Small calls add up.** Going on again and again at one belief, with any budget of 1 or more, reaches any target that one large call can, apart from rounding, though not always in as many backups. The policy remembers where its search had got to, and saves that too. It remembers one search, so a backup for another belief makes it start that search afresh, and small calls that take turns between beliefs may stall.
+- **Small calls add up.** Going on again and again at one belief, with any budget of 1 or more, reaches any target that one large call can, apart from rounding. With one target, they make the same backups as that call would. The policy remembers where its search had got to, and saves that too. It remembers one search, so a backup for another belief makes it start that search afresh, and small calls that take turns between beliefs may stall.
 - **`resume` makes no sweeps,** so choose `max_sweeps` and `target_gap` with care in the first `solve`, where both limit the work on the starting bounds.
 - **Keep your own updater** after `resume`, as above. The solution's updater begins from a list of floats, so it lacks any odds that are too small for one.
 
@@ -140,9 +140,9 @@ The method is heuristic search value iteration. Later backups cost more than ear
 
 The policy saves as 73 MB after 1,000 backups, and 283 MB after 5,000. Loading those took 0.07 s and 0.24 s, not counting reading the file or building the model, on a faster machine that solved them in 2 s and 20 s. The starting belief saves as 4.7 KB. `resume` copies the policy's bounds at its first backup, so leave room for both in memory.
 
-**A task that never ends may be slow at a discount near 1.** Each extra 9 can multiply its work by ten or more. The demo's machine reaches a gap of 0.01 in about 2,000 backups at 0.95, 36,000 at 0.99 and 2 million at 0.999.
+**A task that never ends may be slow at a discount near 1.** Each extra 9 can multiply its work by ten or more. The demo's machine reaches a gap of 0.01 in about 2,000 backups at 0.95, 36,000 at 0.99 and 1.6 million at 0.999.
 
-**A task that ends in a few steps isn't,** so you can give 0.999999 to get its plain total. Have it end in a state that stays as it is and earns 0. The tiger, played once, takes 137 backups at 0.99, and 243 at 0.999999 or 0.999999999. Moves that cost nothing take more, since the search has to rule out making them forever. If they can wander among many beliefs, as on a large map, the gap may still be slow to close, so give each move a cost.
+**A task that ends in a few steps isn't,** so you can give 0.999999 to get its plain total. Have it end in a state that stays as it is and earns 0. The tiger, played once, takes 159 backups at 0.99, and 213 at 0.999999 or 0.999999999. Moves that cost nothing take more, since the search has to rule out making them forever. If they can wander among many beliefs, as on a large map, the gap may still be slow to close, so give each move a cost.
 
 ## What's proved
 The proofs cover calls that don't panic, on any model whose states, actions and observations are Ints. Other types run the same generic code, but the package's proofs don't cover yours.
@@ -174,7 +174,7 @@ These are the rules:
 ## What's only tested
 - The best value is between the bounds, each action's value is between its own, and the policy earns its lower bound. These are compared with plain, independent solvers on random problems, and with the tiger problem's published value. They're also tried with rare states and observations whose odds go down to 1e-290, with stakes to match. They hold apart from rounding, which grows with the rewards and as the discount nears 1.
 - After chains of going on, saving and loading on random problems, the best value is still between the bounds, the policy still earns its lower bound, and no action's bounds have loosened by more than rounding. Saving and loading between calls changes no answer.
-- Calls with budgets as small as 1 reach the gap that one large call does, on random problems and beliefs, with saving and loading in between.
+- Calls with budgets as small as 1 reach the gap that one large call does, and leave the same policy, on random problems and beliefs, with saving and loading in between.
 - Random games that end in a few steps are solved on one budget with 7 to 12 nines in the discount, and their plain total is between the bounds.
 - Damaged bytes are refused. That's tried with every shorter beginning, every added byte and every change to one byte, for a policy and a belief.
 - A refusal to load names the first part that differs, and bytes from an earlier run still load.

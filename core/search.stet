@@ -22,7 +22,7 @@ pub type StopReason =
 pub data Bounds {
   lower: LowerBound,
   upper: UpperBound,
-  // The trial that the last backup's budget didn't cover, for the next call at the same root.
+  // Where the search had got to, for the next call at the same root.
   unfinished: Trial? = none,
 }
 
@@ -95,10 +95,6 @@ pub fn tighten(
 data Progress { backups: Size, is_stuck: Bool }
 
 // Makes the backups of one trial, or as many of them as the budget allows.
-//
-// A new trial is cut short to fit the budget, so that even a lone small call gains at its root.
-// Such trials may never get deep enough to close the gap, so each is followed by a whole one, which
-// takes as many calls as it needs.
 fn Bounds.run_trial(
   edit self,
   dynamics: Dynamics,
@@ -114,27 +110,20 @@ fn Bounds.run_trial(
   claim UpperBound.improve.calls.size == result.backups
   claim if result.is_stuck { last Bounds.back_up returned false }
 
-  is_carried = @unfinished is some(earlier) and earlier.is_from(root)
-  if not is_carried { @unfinished = none }
+  if @unfinished is some(earlier) and not earlier.is_from(root) { @unfinished = none }
 
   var trial = @unfinished.take() else Trial(self, root, target_gap), backups = 0
   loop {
     decreases budget - backups
 
-    room = if is_carried { Size.largest() } else { budget - backups }
-    belief = trial.next(self, dynamics, room)
+    belief = trial.next(self, dynamics)
     if @back_up(dynamics, belief, trial.lap()) { trial.has_improved = true }
     backups += 1
     if trial.is_over() or backups == budget { break }
   }
 
   is_stuck = trial.was_futile(target_gap)
-  if trial.was_cut_short() {
-    @unfinished = Trial(self, root, target_gap)
-  } else if not trial.is_over() {
-    @unfinished = trial
-  }
-
+  @unfinished = if trial.is_over() { trial.sequel(self, root, target_gap) } else { trial }
   Progress { backups, is_stuck }
 }
 

@@ -12,6 +12,10 @@ import ./search { Bounds, Gap }
 // spend a small budget on beliefs that are too far off to matter yet.
 const trial_aim = 0.95
 
+// A trial that's cut short is followed by one with this many times its budget. So the search gains
+// near the root at first, and still gets as deep as it needs to.
+const budget_growth = 4
+
 // Past this depth, a trial also makes a backup at each belief on its way down. So a call's work is
 // in line with its budget, however deep the trial goes, and the gaps close as it goes in circles.
 pub const long_trial = 16
@@ -27,15 +31,33 @@ pub type Trial {
   // The gap at the deepest of them that would be small enough for its aim.
   allowed_gap: F64,
   target_gap: F64,
+  // It turns back in time to end within this many backups, which may span several calls.
+  budget: Size,
+  backups: Size,
   stage: Stage,
   pub has_improved: Bool,
 }
 
 pub Trial is Bytes
 
-pub fn Trial.new(bounds: Bounds, root: Distribution, target_gap: Gap) -> Trial {
-  allowed_gap = max(trial_aim * bounds.gap(root), target_gap)
-  Trial { path: [root], allowed_gap, target_gap, stage: :descending, has_improved: false }
+// The first trial from a root is a single backup there, so that even a lone small call gains.
+pub fn Trial.new(bounds: Bounds, root: Distribution, target_gap: Gap, budget: Size = 1) -> Trial {
+  Trial {
+    path: [root],
+    allowed_gap: max(trial_aim * bounds.gap(root), target_gap),
+    target_gap,
+    budget,
+    backups: 0,
+    stage: :descending,
+    has_improved: false,
+  }
+}
+
+// Returns the trial that follows this one. No trial depends on a call's budget, so small calls make
+// the same backups as one large call.
+pub fn Trial.sequel(self, bounds: Bounds, root: Distribution, target_gap: Gap) -> Trial {
+  budget = if @stage == :cut_short { budget_growth * @budget } else { @budget }
+  Trial(bounds, root, target_gap, budget)
 }
 
 pub fn Trial.is_from(self, root: Distribution) -> Bool {
@@ -44,18 +66,18 @@ pub fn Trial.is_from(self, root: Distribution) -> Bool {
 
 pub fn Trial.is_over(self) -> Bool { @path.is_empty() }
 
-pub fn Trial.was_cut_short(self) -> Bool { @stage == :cut_short }
-
 // The same bounds always give the same trial, so a whole one that changed nothing would only be
 // repeated. But one that had a wider target says nothing about this target.
 pub fn Trial.was_futile(self, target_gap: Gap) -> Bool {
-  @is_over() and not @was_cut_short() and not @has_improved and @target_gap <= target_gap
+  @is_over() and @stage == :returning and not @has_improved and @target_gap <= target_gap
 }
 
-// Returns the belief for the next backup. It turns back in time to end within `room` backups.
-pub fn Trial.next(edit self, bounds: Bounds, dynamics: Dynamics, room: Size) -> Distribution {
+// Returns the belief for the next backup.
+pub fn Trial.next(edit self, bounds: Bounds, dynamics: Dynamics) -> Distribution {
   claim terminates
 
+  room = @budget - @backups
+  @backups += 1
   while @stage == :descending {
     decreases room - @path.size
 

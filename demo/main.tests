@@ -6,7 +6,7 @@ test "the plan runs, inspects when in doubt, and repairs when sure" {
   expect code == 0
   expect stdout.out.utf8_lossy() == """
     The plan earns at least 127.69.
-    After 2208 backups, the gap is 0.0100.
+    After 2209 backups, the gap is 0.0100.
     0% worn: run, quiet
     3% worn: run, looks_worn
       That can't happen, so the belief stays as it was.

@@ -13,7 +13,7 @@ test "a loaded policy gives exactly the same action and bounds" {
 
 test "a loaded policy reports what the solve did" {
   first = solved()
-  expect first.lower.is_near(7.518, 0.0005) and first.upper.is_near(38.635, 0.0005)
+  expect first.lower.is_near(7.518, 0.0005) and first.upper.is_near(38.680, 0.0005)
   again = pomdp.resume(loaded(), max_backups: 0)
   expect (again.lower, again.upper, again.gap) == (first.lower, first.upper, first.gap)
   expect again.backups == 0 and again.stop_reason == :out_of_budget
@@ -30,7 +30,7 @@ test "a loaded policy goes on exactly as one that was never saved" {
     == (unsaved.lower, unsaved.upper, unsaved.backups)
 
   listen = policy.action_bounds(tiger.even)[0]
-  expect listen.lower.is_near(7.518, 0.0005) and listen.upper.is_near(38.635, 0.0005)
+  expect listen.lower.is_near(7.518, 0.0005) and listen.upper.is_near(38.680, 0.0005)
 
   brief = pomdp.resume(policy, max_backups: 7)
   expect brief.backups == 7 and brief.stop_reason == :out_of_budget

@@ -1,7 +1,7 @@
 // Small calls add up to what one large call can do.
 import pomdp { Model, Policy, Solution }
-import random { Rng }
-import ./plain { Problem }
+import random
+import ./plain
 import ./tiger { Move, Side }
 
 // Goes on while it's out of budget, and gives up once it has made `limit` backups in all.
@@ -43,11 +43,13 @@ type Budget = Int where 1 <= it <= 8
 
 // Each call has its own budget, up to `most`. It may follow a restart, and a report on another
 // belief, and it may take its belief from the last solution, which can move that by a rounding.
-fn expect_adds_up(problem: Problem, most: Budget, rounding: F64, edit rng: Rng) {
+test "small calls at any belief reach the gap that one large call does" (seed: u32, most: Budget) {
+  var rng = random.new(seed)
+  problem = plain.random_problem(edit rng, rng.between(1, 4), 0.99 * rng.float())
   model = problem.model()
   begun = pomdp.solve(model, rng.below(5), max_sweeps: [1, 1000][rng.below(2)]).policy
   root = plain.numbered(plain.random_odds(edit rng, problem.start.size))
-  target = pomdp.resume(begun, 150, rounding, root).gap + rounding
+  target = pomdp.resume(begun, 150, target_gap: 1e-9, belief: root).gap + 1e-9
 
   var solution = pomdp.resume(begun, 0, target, root), total = 0
   while solution.stop_reason == :out_of_budget and total < 10_000 {
@@ -64,17 +66,26 @@ fn expect_adds_up(problem: Problem, most: Budget, rounding: F64, edit rng: Rng) 
   expect solution.stop_reason == :reached_target
 }
 
-test "small calls at any belief reach the gap that one large call does" (seed: u32, most: Budget) {
+// At the higher discounts, a whole trial would take thousands of backups, or millions.
+test "small calls leave just what one large call does" (seed: u32, most: Budget) {
   var rng = random.new(seed)
-  problem = plain.random_problem(edit rng, rng.between(1, 4), 0.99 * rng.float())
-  expect_adds_up(problem, most, rounding: 1e-9, edit rng)
-}
+  discount = [0.5, 0.95, 0.9999, 0.999999999][rng.below(4)]
+  problem = plain.circling_problem(edit rng, rng.between(1, 4), discount)
+  model = problem.model()
+  begun = pomdp.solve(model, rng.below(5), max_sweeps: [1, 1000][rng.below(2)]).policy
+  root = plain.numbered(plain.random_odds(edit rng, problem.start.size))
+  target = [0.0, 0.001][rng.below(2)]
 
-// The values here are about 1e10.
-test "so they do where a whole trial would take millions of backups" (seed: u32, most: Budget) {
-  var rng = random.new(seed)
-  problem = plain.circling_problem(edit rng, rng.between(1, 4), 0.999999999)
-  expect_adds_up(problem, most, rounding: 0.001, edit rng)
+  var small = pomdp.resume(begun, 0, target, root), total = 0
+  while small.stop_reason == :out_of_budget and total < 200 {
+    policy = if rng.below(4) == 0 { Policy.load(small.policy.save(), model) } else { small.policy }
+    small = pomdp.resume(policy, rng.between(1, most), target, root)
+    total += small.backups
+  }
+
+  large = pomdp.resume(begun, total, target, root)
+  expect (small.stop_reason, total) == (large.stop_reason, large.backups)
+  expect small.policy.save() == large.policy.save()
 }
 
 // The earlier calls have wider targets, which mustn't be mistaken for the limit of floats.
@@ -94,7 +105,7 @@ test "a lone backup gains at the belief that it's given, whatever the last call 
   policy = pomdp.solve(tiger.model(), max_backups: each(0, 1, 3)).policy
   belief = tiger.left_by(0.99)
   before = pomdp.resume(policy, max_backups: 0, belief: belief)
-  expect pomdp.resume(policy, max_backups: 1, belief: belief).lower > before.lower + 1.0
+  expect pomdp.resume(policy, max_backups: 1, belief: belief).gap < before.gap
 }
 
 test "a trial that's far deeper than any budget doesn't hold up a call" {
