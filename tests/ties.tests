@@ -1,7 +1,8 @@
 // Actions that are equally good tie, however their sums round, and the first one declared wins.
-import pomdp { Model }
+import pomdp { Model, Policy }
 import random { Rng }
 import ./plain { Problem }
+import ./tiger { Round, Side }
 
 type Duty = wait | listen
 
@@ -110,4 +111,64 @@ test "states that the belief rules out don't widen a tie" {
   )
 
   expect pomdp.solve(model, max_backups: 0).policy.action([(0, 1.0)]) == :listen
+}
+
+type Race = wins | loses | over
+type Bet = lay | back
+
+fn betting(bets: [Bet]) -> Policy<Race, Bet, Bool> {
+  model = Model<Race, Bet, Bool>.new(
+    states: Race.all,
+    actions: bets,
+    observations: [false],
+    start: [(:wins, 0.3), (:loses, 0.7)],
+    transition: (_, _) => [(:over, 1.0)],
+    observation: (_, _) => [(false, 1.0)],
+    reward: (race, bet) => (if bet == :back { 1.0 } else { -1.0 }) * [7.0, -3.0, 0.0][Int(race)],
+    discount: 0.95,
+  )
+
+  pomdp.solve(model, max_backups: 100).policy
+}
+
+test "the two sides of a fair bet tie, and the slightest edge still wins" {
+  bets = each([Bet.lay, :back], [Bet.back, :lay])
+  policy = betting(bets)
+  fair = [(Race.wins, 0.3), (:loses, 0.7)]
+  expect policy.action(fair) == bets[0] and policy.action_among(fair, Bet.all) == bets[0]
+  for bounds in [policy.action_bounds(fair), policy.action_bounds_among(fair, Bet.all)] {
+    expect bounds[0].lower == bounds[1].lower
+  }
+
+  expect policy.action([(:wins, 0.300001), (:loses, 0.699999)]) == :back
+}
+
+type Call = listen | guess(Side)
+
+test "hints that cancel, in any order, leave the guesses tied" {
+  model = Model<Round, Call, Side>.new(
+    states: [:behind(:left), :behind(:right), :over],
+    actions: [:listen, :guess(:left), :guess(:right)],
+    observations: Side.all,
+    start: [(:behind(:left), 0.5), (:behind(:right), 0.5)],
+    transition: (round, call) => [(if call == :listen { round } else { :over }, 1.0)],
+    observation: (round, _) => match round {
+      :behind(:left) => [(:left, 0.9), (:right, 0.1)]
+      :behind(:right) => [(:left, 0.1), (:right, 0.9)]
+      :over => tiger.even
+    },
+    reward: (round, call) => match round {
+      :behind(side) => if call == :guess(side) { 1.0 } else { -1.0 }
+      :over => 0.0
+    },
+    discount: 0.95,
+  )
+
+  solution = pomdp.solve(model, max_backups: 10_000)
+  var updater = solution.updater
+  for hint in each("llrr", "lrlr", "lrrl", "rllr", "rlrl", "rrll").chars {
+    updater.update(:listen, if hint == 'l' { :left } else { :right })
+  }
+
+  expect solution.policy.action(updater.belief()) == :guess(:left)
 }
