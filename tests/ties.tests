@@ -172,3 +172,66 @@ test "hints that cancel, in any order, leave the guesses tied" {
 
   expect solution.policy.action(updater.belief()) == :guess(:left)
 }
+
+// Returns gains and losses that are worth exactly 0 at these whole-number odds.
+fn fair_stakes(weights: [Int], edit rng: Rng) -> List<F64> {
+  var stakes = List.filled(weights.size, 0)
+  for state in 1..weights.size {
+    (other, units) = (rng.below(state), rng.between(1, 3) * [-1, 1][rng.below(2)])
+    stakes[state] += units * weights[other]
+    stakes[other] -= units * weights[state]
+  }
+
+  stakes.map(stake => F64(stake))
+}
+
+// Each of two bets pays in two steps. It leads from each state to one of its own, which pays the
+// second part and may be seen, and then to the last state, where the game is over.
+fn two_bets(start: [F64], now: [List<F64>], later: [List<F64>], is_seen: Bool) -> Problem {
+  (size, discount) = (start.size, 0.95)
+  count = 3 * size + 1
+  second_parts = (later[0] + later[1]).map(amount => amount / discount)
+  hints = List.filled_by(count, state => sure_of(if is_seen { state % size } else { 0 }, size))
+  Problem {
+    start: start + List.filled(count - size, 0.0),
+    transitions: List.filled_by(2, bet => List.filled_by(count, state => {
+      sure_of(if state < size { (bet + 1) * size + state } else { count - 1 }, count)
+    })),
+    hints: [hints, hints],
+    rewards: now.map(amounts => amounts + second_parts + [0.0]),
+    discount,
+  }
+}
+
+fn sure_of(outcome: Int, count: Size) -> List<F64> {
+  List.filled_by(count, other => if other == outcome { 1.0 } else { 0.0 })
+}
+
+test "bets of equal worth tie however their gains and losses cancel, and a lead wins" (
+  seed: u32,
+  is_seen: Bool,
+) {
+  var rng = random.new(seed)
+  weights = List.filled_by(rng.between(2, 5), _ => rng.between(1, 99))
+  start = weights.map(weight => F64(weight) / F64(weights.sum()))
+  (worth, scale) = ([0.0, 0.001, 1.0][rng.below(3)], [1e-200, 0.1, 1.0, 1e200][rng.below(4)])
+
+  // The stakes are settled now or later, and a loan now may be paid back later.
+  var now = List<List<F64>>(), later = List<List<F64>>()
+  for _ in 0..2 {
+    stakes = fair_stakes(weights, edit rng)
+    (part_now, loan) = ([0.0, 1.0][rng.below(2)], [0.0, 0.0, 30.0][rng.below(3)])
+    now.push(stakes.map(stake => scale * (worth + part_now * stake + loan)))
+    later.push(stakes.map(stake => scale * ((1.0 - part_now) * stake - loan)))
+  }
+
+  even = two_bets(start, now, later, is_seen)
+  belief = plain.numbered(even.start)
+  policy = pomdp.solve(even.model(), rng.below(10), target_gap: 0.0).policy
+  expect policy.action(belief) == 0 and policy.action_among(belief, [1, 0]) == 0
+  expect policy.action_bounds(belief)[0].lower == policy.action_bounds(belief)[1].lower
+
+  for edit amount in now[1] { amount += scale * 1e-9 }
+  uneven = two_bets(start, now, later, is_seen)
+  expect pomdp.solve(uneven.model(), rng.below(10), target_gap: 0.0).policy.action(belief) == 1
+}
