@@ -1,12 +1,13 @@
 # Notes
 
 ## Open questions
-- **With a list, are ties judged among the listed actions alone?** Here they are, so that rule 3 holds when the best action isn't available. A lower bound can then differ by a rounding from the one that I get without a list, and so can the choice between two actions that are that close. The alternative is to pick from the full report as it stands, which lets rounding choose between equally good actions whenever a better one is left out.
+- **Should a fair bet tie with doing nothing?** It needn't, because the allowance for a tie is still that of whichever action rounds less, and an action that earns exactly 0 has none. So a bet that rounds to 5.6e-17 beats a pass that's declared first. Going by the other action would tie them, but would also let a bet with huge stakes swallow a real lead.
+- **Should stakes count where they only cancel in later steps?** They don't. The allowance counts this step's rewards, and the later plan's value in each next state, which is already a net amount. Two bets that are equal only by what's settled after that may not tie. Counting those would take a second float for every state of every plan.
 
 ## Rules that must always hold
 1. The best value that any policy could earn is between the two bounds, apart from rounding. So is each action's value between its own, however rare the events that decide it. That's still so after any loading and going on.
 2. Following the policy earns at least the lower bound, on average, after any loading and going on too.
-3. The policy picks the action with the highest lower bound, and a tie goes to the first one declared. With a list of the available actions, it picks that way among those, whatever order I list them in.
+3. The policy picks the action with the highest lower bound, and a tie goes to the first one declared, even when gains and losses cancel. With a list of the available actions, it picks that way among those, whatever order I list them in.
 4. An observation is reported as impossible exactly when the model rules it out, and then my belief is unchanged.
 5. The solver never makes more backups than I allowed, nor more sweeps. Going on counts that call's backups alone, and makes no sweeps. Loading makes neither.
 6. A model that makes no sense is refused, and I'm told where it's wrong.
@@ -18,7 +19,7 @@
 
 ## Other rules
 - An action's lower bound looks one step ahead. It's the action's expected reward now, plus the discounted lower bound at each belief that it may lead to. So every action has one at every belief.
-- A lower bound ties with the highest, or with the highest on my list if I give one, if one step's rounding could be all that parts them. That's about 2e-15 of the size of the terms that make up the bound, for each state and observation that's possible in that step, by whichever of the two actions rounds less. Actions that mirror each other get no more allowance.
+- A lower bound ties with the highest, or with the highest on my list if I give one, if one step's rounding could be all that parts them. That's about 2e-15 of the size of the terms that make up the bound, for each state and observation that's possible in that step, by whichever of the two actions rounds less. Gains and losses each count at their own size. A belief that rounding has moved further than that needn't tie. Actions that mirror each other get no more allowance.
 - Sweeps aren't backups, and have a limit of their own. It's 1,000 by default, whatever the discount.
 - When the best plan ends in a few steps, more nines in the discount don't multiply the backups that it needs.
 - Solving measures its gap at the starting belief. Going on measures it at the belief that I give, or else at the starting belief of the model that the policy was solved or loaded with. Giving a belief doesn't change that default for later calls.
@@ -37,5 +38,6 @@
 - Bytes that are empty, cut short, extended, changed in any one byte or of the other kind are refused as damaged, before any model is compared.
 - Going on refuses a bad belief as the policy does, even with a budget of 0. An empty list is a bad belief, and doesn't stand for the start.
 - A list of available actions is for one decision, and the policy doesn't remember it. The bounds still count on every action being available at later steps.
+- With a list, ties are judged among the listed actions alone, so a lower bound can differ by a rounding from the one that I get without a list.
 - With a list, the bounds are for the listed actions alone, in the order declared. An action that's listed twice counts once.
 - An empty list of actions is refused, and doesn't stand for every action. A list with an undeclared action gets another failure, which names the first such action on the list. A bad belief is refused before the list is looked at.

@@ -68,7 +68,8 @@ demo/main.stet plans the upkeep of a machine, and handles an impossible observat
 - **Odds and beliefs** are lists of `(item, probability)`. Leave out what's impossible.
 - **`transition` and `reward`** are given the state in which the action is taken, and **`observation`** the state in which it ends. If a reward depends on the next state, give its average.
 - **A backup** updates both bounds at one belief. `solve` stops with `:reached_target`, `:out_of_budget` or, if floats can't close the gap any further, `:out_of_precision`. The bounds hold in each case, so read `gap` to see how good the policy is known to be.
-- **A tie** is two lower bounds that differ by no more than one step's rounding, and `action_bounds` reports them as equal. Actions that mirror each other needn't tie once the search has explored one more than another, since it's then sure of more from that one.
+- **A tie** is two lower bounds that differ by no more than one step's rounding, and `action_bounds` reports them as equal. Gains and losses each count at their own size, however they cancel in that step, so the two sides of a fair bet tie. The allowance is about 2e-15 of that size for each state and observation in the step, by whichever of the two actions rounds less.
+- **That's the limit of a tie.** A belief that rounding has moved further than that, as a long run of updates can, needn't tie. Nor need a fair bet tie with an action that has far less at stake, or with another whose gains and losses only cancel in later steps. Actions that mirror each other needn't tie once the search has explored one more than another, since it's then sure of more from that one.
 - **The starting bounds** take at most `max_sweeps` passes over the model each, before the first backup. If that's too few, a large reward anywhere in the model loosens them in every state, and backups may barely mend that. At a discount of 0.99, a reward of 1e9 in a state that can't be reached left a gap of 2e6 after 10,000 backups, and 10,000 passes closed it. So raise `max_sweeps` if the gap stays wide, whether the reason is `:out_of_budget` or `:out_of_precision`.
 
 ## When some actions aren't available
@@ -148,7 +149,7 @@ The policy saves as 73 MB after 1,000 backups, and 283 MB after 5,000. Loading t
 The proofs cover calls that don't panic, on any model whose states, actions and observations are Ints. Other types run the same generic code, but the package's proofs don't cover yours.
 
 Three things that these rules rest on are only tested:
-- **The numbers:** whether the bounds and probabilities are right, and which lower bounds are close enough to tie. REVIEWS.md has a tie that's missed.
+- **The numbers:** whether the bounds and probabilities are right, and which lower bounds are close enough to tie.
 - **The check that odds add up to 1.** Any call that takes odds may refuse them for their total, and the proofs don't say when.
 - **Recognizing a model.** Saved bytes hold a SHA-256 fingerprint of the model, or of just its states for a belief. That it matches the same model and no other isn't proved.
 
@@ -178,7 +179,7 @@ These are the rules:
 - Random games that end in a few steps are solved on one budget with 7 to 12 nines in the discount, and their plain total is between the bounds.
 - Damaged bytes are refused. That's tried with every shorter beginning, every added byte and every change to one byte, for a policy and a belief.
 - A refusal to load names the first part that differs, and bytes from an earlier run still load.
-- Actions whose lower bounds differ only by rounding tie, and a real lead still wins. They also tie when a better action is left off the list.
+- Actions whose lower bounds differ only by rounding tie, even where gains and losses cancel, and a real lead still wins. They also tie when a better action is left off the list.
 - A listed action's bounds match those with no list, apart from rounding, and its value is between them. Asking with a list doesn't change what the policy saves.
 - The bounds don't cross by more than rounding, even with a huge reward elsewhere in the model.
 - The updater agrees with Bayes' rule, and a probability as small as 5e-324 isn't rounded to 0 when it's stored.

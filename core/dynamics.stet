@@ -36,7 +36,13 @@ pub data Dynamics {
 pub data Branch { observation: Size, probability: F64, belief: Distribution }
 
 // What taking an action at some belief earns at once, and all that may follow.
-pub data Prospect { reward: F64, discount: F64, branches: List<Branch> }
+pub data Prospect {
+  reward: F64,
+  // The reward as it would be if losses counted as gains, which is the scale of its rounding.
+  stakes: F64,
+  discount: F64,
+  branches: List<Branch>,
+}
 
 // Returns how far rounding can move one step's value. `magnitude` is the sum of its terms without
 // their signs.
@@ -82,6 +88,7 @@ pub fn Dynamics.prospects_of(self, positions: [Size], belief: Distribution) -> L
 fn Dynamics.prospect(self, action: Effects, belief: Distribution) -> Prospect {
   Prospect {
     reward: expected_reward(action, belief),
+    stakes: belief.sum(state => state.probability * action.rewards[state.index].abs()),
     discount: @discount,
     branches: @branches(action, belief),
   }

@@ -47,7 +47,7 @@ pub fn LowerBound.rounding(self, belief: Distribution, prospect: Prospect) -> F6
   }
 
   terms = belief.size + prospect.branches.size + widest
-  step_rounding(terms, prospect.reward.abs() + prospect.discount * later)
+  step_rounding(terms, prospect.stakes + prospect.discount * later)
 }
 
 // Adds the best plan that takes one action and then follows a known plan, if that raises the bound

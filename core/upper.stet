@@ -134,7 +134,7 @@ pub fn UpperBound.improve_by_circle(edit self, dynamics: Dynamics, path: [Distri
 
   var best = -F64.infinity()
   for belief in circle {
-    for Prospect { reward, discount, branches } in dynamics.prospects(belief) {
+    for Prospect { reward, discount, branches, .. } in dynamics.prospects(belief) {
       exits = branches.filter(branch => not is_among(branch.belief, circle))
       each_time = reward + discount * exits.sum(exit => exit.probability * @at(exit.belief))
       best =
