@@ -64,7 +64,7 @@ demo/main.stet plans the upkeep of a machine, and handles an impossible observat
 | `updater.set_belief(belief)` | Replaces it, as after news from outside the model. |
 | `updater.save_belief()`, `updater.restore_belief(bytes)` | Turn it into bytes and back, with its exact odds. Restoring fails with a `LoadError`, and then changes nothing. |
 
-- **States, actions and observations** can be variants, `data` records, Ints, Texts or any other keys that can be printed.
+- **States, actions and observations** can be variants, `data` records, Ints, Texts or any other keys that can be printed. No two states, two actions or two observations may print the same, since saved bytes know them by how they print. Such a model fails with `:declared_twice`, as if the item were repeated.
 - **Odds and beliefs** are lists of `(item, probability)`. Leave out what's impossible.
 - **`transition` and `reward`** are given the state in which the action is taken, and **`observation`** the state in which it ends. If a reward depends on the next state, give its average.
 - **A backup** updates both bounds at one belief. `solve` stops with `:reached_target`, `:out_of_budget` or, if floats can't close the gap any further, `:out_of_precision`. The bounds hold in each case, so read `gap` to see how good the policy is known to be.
@@ -166,7 +166,7 @@ These are the rules:
 - **Unlikely states aren't lost.** A belief has exactly the states that are still possible, at the start, after `set_belief` and after each update. Each is reported with a probability above 0, so passing `belief()` to `set_belief` loses none.
 - **Failures change nothing.** An `update`, a `set_belief` or a `restore_belief` that fails leaves the belief as it was.
 - **Bad beliefs.** The policy, `resume` and `set_belief` refuse a belief with an undeclared state, or a negative or NaN probability. The only other refusal is for its total.
-- **Bad models.** A model is refused if it has no states, actions or observations, a repeated or undeclared item, a negative or NaN probability, a bad discount or a reward that can't be added up. The only other refusal is for the total of some odds. An accepted model keeps your rewards and discount exactly.
+- **Bad models.** A model is refused if it has no states, actions or observations, an item that's repeated, prints like another of its kind or is undeclared, a negative or NaN probability, a bad discount or a reward that can't be added up. The only other refusal is for the total of some odds. An accepted model keeps your rewards and discount exactly.
 
 ## What's checked at run time
 - If `solve`, `resume`, `action_bounds` or `action_bounds_among` finds an upper bound further below its lower bound than rounding can explain, it panics, since that's a bug in this package. The allowance grows with the model's largest reward and as the discount nears 1, so one huge penalty makes this check loose.
@@ -178,6 +178,7 @@ These are the rules:
 - Calls with budgets as small as 1 reach the gap that one large call does, and leave the same policy, on random problems and beliefs, with saving and loading in between.
 - Random games that end in a few steps are solved on one budget with 7 to 12 nines in the discount, and their plain total is between the bounds.
 - Damaged bytes are refused. That's tried with every shorter beginning, every added byte and every change to one byte, for a policy and a belief.
+- Items of other types that print the same are refused, and saved bytes are refused once the items are reordered.
 - A refusal to load names the first part that differs, and bytes from an earlier run still load.
 - Actions whose lower bounds differ only by rounding tie, even where gains and losses cancel, and a real lead still wins. They also tie when a better action is left off the list.
 - A listed action's bounds match those with no list, apart from rounding, and its value is between them. Asking with a list doesn't change what the policy saves.

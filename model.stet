@@ -149,7 +149,7 @@ fn declare<T: Key + Copy + Owned + Shown>(items: [T], part: Part) -> Declared<T>
   Declared.new(items) catch e { fail ModelError.declared_twice(part, e.name) }
 }
 
-spec fn is_list_of_options<T: Equal + Exact>(items: [T]) -> Bool {
+spec fn is_list_of_options<T: Equal + Shown>(items: [T]) -> Bool {
   items.size > 0 and not has_repeat(items)
 }
 

@@ -38,24 +38,37 @@ pub type Declared<T: Key + Copy + Owned + Shown> {
 
 pub data Repeated { name: Text }
 
+// Saved bytes know an item by how it prints, so one that prints like another counts as a repeat.
 pub fn Declared.new(items: [T]) -> Declared<T> {
   claim fails == has_repeat(items)
   claim if succeeds { identical(result.items, items) }
 
-  var positions = Map<T, Size>()
+  var positions = Map<T, Size>(), names = Set<Text>()
   for position, item in items {
     invariant every known, earlier in positions { earlier < position and items[earlier] == known }
+    invariant every known in names {
+      any earlier in 0..position { "{items[earlier]}" == known }
+    }
 
-    if positions.has(item) { fail Repeated { name: "{item}" } }
+    invariant every earlier in 0..position { names.has("{items[earlier]}") }
+    invariant every later in 0..position {
+      every earlier in 0..later { "{items[earlier]}" != "{items[later]}" }
+    }
+
+    name = "{item}"
+    if positions.has(item) or names.has(name) { fail Repeated { name } }
+    names.add(name)
     positions[item] = position
   }
 
   Declared { items: copy items, positions }
 }
 
-pub spec fn has_repeat<T: Equal + Exact>(items: [T]) -> Bool {
+pub spec fn has_repeat<T: Equal + Shown>(items: [T]) -> Bool {
   any later in 0..items.size {
-    any earlier in 0..later { items[earlier] == items[later] }
+    any earlier in 0..later {
+      items[earlier] == items[later] or "{items[earlier]}" == "{items[later]}"
+    }
   }
 }
 
