@@ -1,5 +1,6 @@
 // Odds are accepted if their total, as written in decimals, is within 0.00001 of 1.
 import pomdp { Model, ModelError, OddsError }
+import random
 import ./plain
 
 const certain: List<(Int, F64)> = [(0, 1.0)]
@@ -51,4 +52,25 @@ test "odds that miss 1 by exactly 0.00001 are accepted, wherever they're given" 
 
 test "odds that miss it by a little more are refused for their total" {
   expect not is_accepted(plain.numbered([0.5, each(0.499989, 0.500011)]), each(Use.all))
+}
+
+type Places = Int where 5 <= it <= 15
+
+// The odds are whole counts of their last decimal place, so their total is known exactly. It's at
+// the limit on either side, or one count from it. Items may be listed many times.
+test "odds are accepted just when their decimals are within 0.00001 of 1" (
+  seed: u32,
+  places: Places,
+  use: Use,
+) {
+  var rng = random.new(seed)
+  (one, limit) = (Int(10).pow(places), Int(10).pow(places - 5))
+  miss = [-limit, limit][rng.below(2)] + rng.between(-1, 1)
+  cuts = List.filled_by(rng.below(30), _ => rng.between(0, one + miss)) + [0, one + miss]
+  sorted = cuts.sorted()
+  odds = List.filled_by(cuts.size - 1, i => {
+    (rng.below(3), "{sorted[i + 1] - sorted[i]}e-{places}".to_float() else panic("it's a number"))
+  })
+
+  expect is_accepted(odds, use) == (miss.abs() <= limit)
 }
