@@ -23,7 +23,7 @@
 - Sweeps aren't backups, and have a limit of their own. It's 1,000 by default, whatever the discount.
 - When the best plan ends in a few steps, more nines in the discount don't multiply the backups that it needs.
 - Solving measures its gap at the starting belief. Going on measures it at the belief that I give, or else at the starting belief of the model that the policy was solved or loaded with. Giving a belief doesn't change that default for later calls.
-- Odds have to add up to 1 to within 0.00001, and are then scaled to 1. An item that's listed more than once gets the exact sum of its chances, whatever their order, even where that moves an answer by a rounding.
+- Odds have to add up to 1 to within 0.00001, as I wrote them in decimals, and are then scaled to 1. Floats can't tell that limit from a total less than 1e-15 beyond it, which may be accepted too. An item that's listed more than once gets the exact sum of its chances, whatever their order, even where that moves an answer by a rounding.
 - A model needs at least one state, action and observation, none of them repeated, and a discount of at least 0 and below 1. Two states, two actions or two observations that print the same count as repeated, but a state may print like an action.
 - A reward is refused if earning it forever would come to more than 1e300 either way.
 - A reward is earned when the action is taken, so the first one isn't discounted.

@@ -65,7 +65,7 @@ demo/main.stet plans the upkeep of a machine, and handles an impossible observat
 | `updater.save_belief()`, `updater.restore_belief(bytes)` | Turn it into bytes and back, with its exact odds. Restoring fails with a `LoadError`, and then changes nothing. |
 
 - **States, actions and observations** can be variants, `data` records, Ints, Texts or any other keys that can be printed. No two states, two actions or two observations may print the same, since saved bytes know them by how they print. Such a model fails with `:declared_twice`, as if the item were repeated.
-- **Odds and beliefs** are lists of `(item, probability)`. Leave out what's impossible.
+- **Odds and beliefs** are lists of `(item, probability)`. Leave out what's impossible. Their total, as you wrote them in decimals, has to be within 0.00001 of 1.
 - **`transition` and `reward`** are given the state in which the action is taken, and **`observation`** the state in which it ends. If a reward depends on the next state, give its average.
 - **A backup** updates both bounds at one belief. `solve` stops with `:reached_target`, `:out_of_budget` or, if floats can't close the gap any further, `:out_of_precision`. The bounds hold in each case, so read `gap` to see how good the policy is known to be.
 - **A tie** is two lower bounds that differ by no more than one step's rounding, and `action_bounds` reports them as equal. Gains and losses each count at their own size, however they cancel in that step, so the two sides of a fair bet tie. The allowance is about 2e-15 of that size for each state and observation in the step, by whichever of the two actions rounds less.
@@ -185,5 +185,5 @@ These are the rules:
 - The bounds don't cross by more than rounding, even with a huge reward elsewhere in the model.
 - The updater agrees with Bayes' rule, and a probability as small as 5e-324 isn't rounded to 0 when it's stored.
 - The order in which odds are listed never changes a number.
-- Odds are refused if their total is too far from 1, and a refusal names the right place.
+- Odds with up to 15 decimal places are refused just when their total is more than 0.00001 from 1, and a refusal names the right place.
 - Accepted models don't cause a panic or an overflow, from the smallest rewards to the largest.

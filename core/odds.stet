@@ -5,6 +5,10 @@ import math
 // Probabilities may miss a total of 1 by this much, so that 0.333333 can stand for a third.
 const total_tolerance = 1e-5
 
+// A total can be this far from that of the decimals that were written. It's rounded three times, by
+// half an epsilon each: as they become floats, as an item's repeats are added, and as all are.
+const total_rounding = 2.0 * F64.epsilon()
+
 // The probability of the state or observation that was declared at this position.
 pub data Chance { index: Size, probability: F64 }
 
@@ -110,7 +114,7 @@ pub fn Declared.distribution(self, odds: [(T, F64)]) -> Distribution {
   }
 
   total = math.exact_sum(possible.values())
-  if not total.is_near(1.0, total_tolerance) { fail OddsError.bad_total(total) }
+  if not total.is_near(1.0, total_tolerance + total_rounding) { fail OddsError.bad_total(total) }
 
   chances = possible
     .map((index, probability) => Chance { index, probability: probability / total })
