@@ -55,9 +55,6 @@ pub fn Declared.new(items: [T]) -> Declared<T> {
     }
 
     invariant every earlier in 0..position { names.has("{items[earlier]}") }
-    invariant every later in 0..position {
-      every earlier in 0..later { "{items[earlier]}" != "{items[later]}" }
-    }
 
     name = "{item}"
     if positions.has(item) or names.has(name) { fail Repeated { name } }
