@@ -67,10 +67,10 @@ demo/main.stet plans the upkeep of a machine, and handles an impossible observat
 - **States, actions and observations** can be variants, `data` records, Ints, Texts or any other keys that can be printed. No two states, two actions or two observations may print the same, since saved bytes know them by how they print. Such a model fails with `:declared_twice`, as if the item were repeated.
 - **Odds and beliefs** are lists of `(item, probability)`. Leave out what's impossible. Their total, as you wrote them in decimals, has to be within 0.00001 of 1.
 - **`transition` and `reward`** are given the state in which the action is taken, and **`observation`** the state in which it ends. If a reward depends on the next state, give its average.
-- **A backup** updates both bounds at one belief. `solve` stops with `:reached_target`, `:out_of_budget` or, if floats can't close the gap any further, `:out_of_precision`. The bounds hold in each case, so read `gap` to see how good the policy is known to be.
+- **A backup** updates both bounds at one belief. Deep in a search, it may also look at the last few beliefs, to see whether they go in a circle. `solve` stops with `:reached_target`, `:out_of_budget` or, if floats can't close the gap any further, `:out_of_precision`. The bounds hold in each case, so read `gap` to see how good the policy is known to be.
 - **A tie** is two lower bounds that differ by no more than one step's rounding, and `action_bounds` reports them as equal. Gains and losses each count at their own size, however they cancel in that step, so the two sides of a fair bet tie. The allowance is about 2e-15 of that size for each state and observation in the step, by whichever of the two actions rounds less.
 - **That's the limit of a tie.** A belief that rounding has moved further than that, as a long run of updates can, needn't tie. Nor need a fair bet tie with an action that has far less at stake, or with another whose gains and losses only cancel in later steps. Actions that mirror each other needn't tie once the search has explored one more than another, since it's then sure of more from that one.
-- **The starting bounds** take at most `max_sweeps` passes over the model each, before the first backup. If that's too few, a large reward anywhere in the model loosens them in every state, and backups may barely mend that. At a discount of 0.99, a reward of 1e9 in a state that can't be reached left a gap of 2e6 after 10,000 backups, and 10,000 passes closed it. So raise `max_sweeps` if the gap stays wide, whether the reason is `:out_of_budget` or `:out_of_precision`.
+- **The starting bounds** take at most `max_sweeps` passes over the model each, before the first backup. If that's too few, a large reward anywhere in the model loosens them in every state, and backups may barely mend that. At a discount of 0.99, a reward of 1e9 in a state that can't be reached left a gap of over 1e6 after 10,000 backups, and 10,000 passes closed it. So raise `max_sweeps` if the gap stays wide, whether the reason is `:out_of_budget` or `:out_of_precision`.
 
 ## When some actions aren't available
 Give the policy a list of the actions that you can take now, and it picks the best of those. Here there's no time to listen.
