@@ -21,7 +21,7 @@
 - An action's lower bound looks one step ahead. It's the action's expected reward now, plus the discounted lower bound at each belief that it may lead to. So every action has one at every belief.
 - A lower bound ties with the highest, or with the highest on my list if I give one, if one step's rounding could be all that parts them. That's about 2e-15 of the size of the terms that make up the bound, for each state and observation that's possible in that step, by whichever of the two actions rounds less. Gains and losses each count at their own size. A belief that rounding has moved further than that needn't tie. Actions that mirror each other get no more allowance.
 - Sweeps aren't backups, and have a limit of their own. It's 1,000 by default, whatever the discount.
-- When the best plan ends in a few steps, more nines in the discount don't multiply the backups that it needs.
+- When the best plan ends in a few steps, more nines in the discount don't multiply the backups that it needs. README.md gives the exceptions, which are free moves among many beliefs and too few sweeps.
 - Solving measures its gap at the starting belief. Going on measures it at the belief that I give, or else at the starting belief of the model that the policy was solved or loaded with. Giving a belief doesn't change that default for later calls.
 - Odds have to add up to 1 to within 0.00001, as I wrote them in decimals, and are then scaled to 1. Floats can't tell that limit from a total less than 1e-15 beyond it, which may be accepted too. An item that's listed more than once gets the exact sum of its chances, whatever their order, even where that moves an answer by a rounding.
 - A model needs at least one state, action and observation, none of them repeated, and a discount of at least 0 and below 1. Two states, two actions or two observations that print the same count as repeated, but a state may print like an action.
