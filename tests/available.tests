@@ -1,6 +1,6 @@
 // Choosing among the actions that are available, in the tiger problem.
 import pomdp { ActionBounds, AvailableError, Policy }
-import ./tiger { Move, Side }
+import ./tiger { Move, Side, Tiger }
 
 const doors: List<Move> = [:open_left, :open_right]
 
@@ -59,14 +59,14 @@ test "an empty list is refused" {
 }
 
 test "a refusal names the first listed action that the model doesn't have" {
-  policy = pomdp.solve(tiger.model(actions: [:listen]), max_backups: 10_000).policy
+  policy = pomdp.solve(Tiger { actions: [:listen] }.model(), max_backups: 10_000).policy
   listed: List<Move> = [:listen, :open_right, :open_left]
   expect policy.action_among(tiger.even, listed) fails :undeclared_action("open_right")
   expect policy.action_bounds_among(tiger.even, listed) fails :undeclared_action("open_right")
 }
 
 test "a bad belief is refused before the list is looked at" {
-  policy = pomdp.solve(tiger.model(actions: [:listen]), max_backups: 10_000).policy
+  policy = pomdp.solve(Tiger { actions: [:listen] }.model(), max_backups: 10_000).policy
   listed = each(List<Move>(), [:listen], [:open_left])
   expect policy.action_among([(:left, 0.7), (:right, 0.7)], listed) fails :bad_total(_)
   expect policy.action_bounds_among([(:left, 0.7), (:right, 0.7)], listed) fails :bad_total(_)

@@ -1,7 +1,7 @@
 import pomdp { Model, Updater }
 import random { Rng }
 import ./plain
-import ./tiger
+import ./tiger { Tiger }
 
 test "odds that are too small for a float survive a restart" {
   var running = Updater(tiger.model())
@@ -14,13 +14,13 @@ test "odds that are too small for a float survive a restart" {
 }
 
 fn certain_of_left() -> List<u8> {
-  var updater = Updater(tiger.model(accuracy: 1.0))
+  var updater = Updater(Tiger { accuracy: 1.0 }.model())
   updater.update(:listen, :left)
   updater.save_belief()
 }
 
 test "a state that was ruled out still is" {
-  var updater = Updater(tiger.model(accuracy: 1.0))
+  var updater = Updater(Tiger { accuracy: 1.0 }.model())
   updater.restore_belief(certain_of_left())
   expect updater.update(:listen, :right) fails :impossible_observation
   expect updater.belief() == [(:left, 1.0)]

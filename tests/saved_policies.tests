@@ -1,5 +1,5 @@
-import pomdp { Model, Policy, Solution }
-import ./tiger { Move, Side }
+import pomdp { Policy, Solution }
+import ./tiger { Move, Side, Tiger }
 
 fn solved() -> Solution<Side, Move, Side> { pomdp.solve(tiger.model(), max_backups: 100) }
 
@@ -36,88 +36,55 @@ test "a loaded policy goes on exactly as one that was never saved" {
   expect brief.backups == 7 and brief.stop_reason == :out_of_budget
 }
 
-// The tiger problem, which each test changes in some way.
-data Draft {
-  states: List<Side> = [:left, :right],
-  actions: List<Move> = [:listen, :open_left, :open_right],
-  observations: List<Side> = [:left, :right],
-  discount: F64 = 0.95,
-  start: List<(Side, F64)> = tiger.even,
-  after_opening: List<(Side, F64)> = tiger.even,
-  accuracy: F64 = 0.85,
-  listening_cost: F64 = 1.0,
-}
-
-fn Draft.model(self) -> Model<Side, Move, Side> {
-  Model.new(
-    states: @states,
-    actions: @actions,
-    observations: @observations,
-    start: @start,
-    transition: (side, move) => if move == :listen { [(side, 1.0)] } else { @after_opening },
-    observation: (side, move) => if move == :listen {
-      [(side, @accuracy), (if side == :left { :right } else { :left }, 1.0 - @accuracy)]
-    } else {
-      tiger.even
-    },
-    reward: (side, move) => if move == :listen {
-      -@listening_cost
-    } else {
-      tiger.reward(side, move)
-    },
-    discount: @discount,
-  )
-}
-
-fn verdict(draft: Draft, saved_with: Draft = Draft {}) -> Text {
+fn verdict(changed: Tiger, saved_with: Tiger = Tiger {}) -> Text {
   saved = pomdp.solve(saved_with.model(), max_backups: 100).policy.save()
-  _ = Policy.load(saved, draft.model()) catch :differs(part) { return part.name }
+  _ = Policy.load(saved, changed.model()) catch :differs(part) { return part.name }
   "loads"
 }
 
 test "a changed tiger is refused" {
-  expect verdict(Draft { listening_cost: 1.0000001 }) == "rewards"
-  expect verdict(Draft { listening_cost: 1.0000001, discount: 0.96 }) == "discount"
-  expect verdict(Draft { states: [:right, :left] }) == "states"
-  expect verdict(Draft { accuracy: 0.86 }) == "observation_odds"
+  expect verdict(Tiger { listening_cost: 1.0000001 }) == "rewards"
+  expect verdict(Tiger { listening_cost: 1.0000001, discount: 0.96 }) == "discount"
+  expect verdict(Tiger { states: [:right, :left] }) == "states"
+  expect verdict(Tiger { accuracy: 0.86 }) == "observation_odds"
 }
 
 // Each change is added to those before it.
 test "the refusal names the first part that differs" {
-  var draft = Draft {}
-  expect verdict(draft) == "loads"
-  draft.listening_cost = 2.0
-  expect verdict(draft) == "rewards"
-  draft.accuracy = 0.9
-  expect verdict(draft) == "observation_odds"
-  draft.after_opening = tiger.left_by(0.4)
-  expect verdict(draft) == "transition_odds"
-  draft.discount = 0.5
-  expect verdict(draft) == "discount"
-  draft.observations = [:right, :left]
-  expect verdict(draft) == "observations"
-  draft.actions = [:listen, :open_left]
-  expect verdict(draft) == "actions"
-  draft.states = [:right, :left]
-  expect verdict(draft) == "states"
+  var changed = Tiger {}
+  expect verdict(changed) == "loads"
+  changed.listening_cost = 2.0
+  expect verdict(changed) == "rewards"
+  changed.accuracy = 0.9
+  expect verdict(changed) == "observation_odds"
+  changed.after_opening = tiger.left_by(0.4)
+  expect verdict(changed) == "transition_odds"
+  changed.discount = 0.5
+  expect verdict(changed) == "discount"
+  changed.observations = [:right, :left]
+  expect verdict(changed) == "observations"
+  changed.actions = [:listen, :open_left]
+  expect verdict(changed) == "actions"
+  changed.states = [:right, :left]
+  expect verdict(changed) == "states"
 }
 
 fn next_up(positive: F64) -> F64 { F64.from_bits(positive.bits() + 1) }
 
 test "the smallest change in a number is a difference" {
-  expect verdict(Draft { listening_cost: next_up(1.0) }) == "rewards"
-  expect verdict(Draft { accuracy: next_up(0.85) }) == "observation_odds"
-  expect verdict(Draft { discount: next_up(0.95) }) == "discount"
+  expect verdict(Tiger { listening_cost: next_up(1.0) }) == "rewards"
+  expect verdict(Tiger { accuracy: next_up(0.85) }) == "observation_odds"
+  expect verdict(Tiger { discount: next_up(0.95) }) == "discount"
 
-  to_left = Draft { after_opening: [(:left, 1.0)] }
+  to_left = Tiger { after_opening: [(:left, 1.0)] }
   for other in [[(Side.left, 1.0), (:right, 5e-324)].list(), tiger.left_by(0.0)] {
-    expect verdict(Draft { after_opening: other }, saved_with: to_left) == "transition_odds"
+    expect verdict(Tiger { after_opening: other }, saved_with: to_left) == "transition_odds"
   }
 }
 
 test "zeros make no difference, and nor do their signs" {
-  to_left = Draft { after_opening: [(:left, 1.0)], listening_cost: 0.0, discount: 0.0 }
-  padded = Draft {
+  to_left = Tiger { after_opening: [(:left, 1.0)], listening_cost: 0.0, discount: 0.0 }
+  padded = Tiger {
     after_opening: [(:right, 0.0), (:left, 1.0)],
     listening_cost: -0.0,
     discount: -0.0,
@@ -127,8 +94,8 @@ test "zeros make no difference, and nor do their signs" {
 }
 
 test "a policy loads with another start and reordered odds, and goes on from that start" {
-  draft = Draft { start: [(:left, 1.0)], after_opening: [(:right, 0.5), (:left, 0.5)] }
-  solution = pomdp.resume(Policy.load(solved().policy.save(), draft.model()), max_backups: 10_000)
+  changed = Tiger { start: [(:left, 1.0)], after_opening: [(:right, 0.5), (:left, 0.5)] }
+  solution = pomdp.resume(Policy.load(solved().policy.save(), changed.model()), max_backups: 10_000)
   expect solution.stop_reason == :reached_target and solution.updater.belief() == [(:left, 1.0)]
   expect solution.lower.is_near(28.40280, 0.0011) and solution.upper.is_near(28.40280, 0.0011)
 }
@@ -142,6 +109,6 @@ test "a refusal says why" {
 // Adding 0.1, 0.2 and 0.3 in that order gives more than adding them in reverse.
 test "the order makes no difference where a state is listed three times" {
   listed: List<(Side, F64)> = [(:left, 0.1), (:left, 0.2), (:left, 0.3), (:right, 0.4)]
-  expect verdict(Draft { after_opening: listed.reversed() }, Draft { after_opening: listed })
+  expect verdict(Tiger { after_opening: listed.reversed() }, Tiger { after_opening: listed })
     == "loads"
 }

@@ -2,7 +2,7 @@
 import pomdp { Model, Policy, Solution }
 import random
 import ./plain
-import ./tiger { Move, Side }
+import ./tiger { Move, Side, Tiger }
 
 // Goes on while it's out of budget, and gives up once it has made `limit` backups in all.
 fn in_small_calls(
@@ -34,7 +34,7 @@ test "the tiger reaches its target in small calls, with or without restarts" {
 }
 
 test "so it does at a discount of 0.99" {
-  solution = in_small_calls(tiger.model(discount: 0.99), budget: 50, limit: 50_000)
+  solution = in_small_calls(Tiger { discount: 0.99 }.model(), budget: 50, limit: 50_000)
   expect solution.stop_reason == :reached_target
   expect solution.lower <= 106.0965 and solution.upper >= 106.0955
 }
@@ -90,7 +90,7 @@ test "small calls leave just what one large call does" (seed: u32, most: Budget)
 
 // The earlier calls have wider targets, which mustn't be mistaken for the limit of floats.
 test "small calls with a target of 0 end, and only at a rounding error" (budget: Budget) {
-  var solution = pomdp.solve(tiger.model(discount: each(0.3, 0.6)), max_backups: 0)
+  var solution = pomdp.solve(Tiger { discount: each(0.3, 0.6) }.model(), max_backups: 0)
   for target in [3.0, 1.0, 0.1, 1e-3, 1e-6, 0.0] {
     for _ in 0..10_000 {
       solution = pomdp.resume(solution.policy, budget, target)
@@ -109,7 +109,7 @@ test "a lone backup gains at the belief that it's given, whatever the last call 
 }
 
 test "a trial that's far deeper than any budget doesn't hold up a call" {
-  var solution = pomdp.solve(tiger.model(discount: 1.0 - 1e-16), max_backups: 1)
+  var solution = pomdp.solve(Tiger { discount: 1.0 - 1e-16 }.model(), max_backups: 1)
   for _ in 0..100 {
     solution = pomdp.resume(solution.policy, max_backups: 1)
     expect solution.backups == 1

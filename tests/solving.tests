@@ -1,5 +1,5 @@
 import pomdp { Model }
-import ./tiger
+import ./tiger { Tiger }
 
 test "the tiger policy listens until one side is two hints ahead" {
   solution = pomdp.solve(tiger.model(), max_backups: 100_000)
@@ -27,7 +27,7 @@ test "the bounds of the tiger problem's actions close on their known values" {
 }
 
 test "listening isn't worth its price when only this step counts and the odds are good" {
-  policy = pomdp.solve(tiger.model(discount: 0.0), max_backups: 10).policy
+  policy = pomdp.solve(Tiger { discount: 0.0 }.model(), max_backups: 10).policy
   expect policy.action([(:left, 0.89), (:right, 0.11)]) == :listen
   expect policy.action([(:left, 0.91), (:right, 0.09)]) == :open_right
 }
@@ -107,7 +107,7 @@ test "the lower bound decides, even where another action's upper bound is higher
 }
 
 test "a discount that's nearly 1 still stops at the budget" {
-  solution = pomdp.solve(tiger.model(discount: 1.0 - each(1e-9, 1e-16)), max_backups: 50)
+  solution = pomdp.solve(Tiger { discount: 1.0 - each(1e-9, 1e-16) }.model(), max_backups: 50)
   expect solution.backups == 50 and solution.stop_reason == :out_of_budget
   expect solution.gap.is_finite() and solution.lower < 0.0 < solution.upper
 }

@@ -16,26 +16,37 @@ pub table reward(tiger: Side, move: Move) -> F64 {
   _      | _           => 10.0
 }
 
-pub fn model(
-  accuracy: F64 = 0.85,
+// The tiger problem, with whatever a test changes in it.
+pub data Tiger {
+  states: List<Side> = [:left, :right],
+  actions: List<Move> = [:listen, :open_left, :open_right],
+  observations: List<Side> = [:left, :right],
   discount: F64 = 0.95,
-  actions: [Move] = Move.all,
-) -> Model<Side, Move, Side> {
+  start: List<(Side, F64)> = even,
+  after_opening: List<(Side, F64)> = even,
+  accuracy: F64 = 0.85,
+  listening_cost: F64 = 1.0,
+}
+
+pub fn Tiger.model(self) -> Model<Side, Move, Side> {
   Model.new(
-    states: Side.all,
-    actions: actions,
-    observations: Side.all,
-    start: even,
-    transition: (tiger, move) => if move == :listen { [(tiger, 1.0)] } else { even },
-    observation: (tiger, move) => if move == :listen {
-      [(tiger, accuracy), (if tiger == :left { :right } else { :left }, 1.0 - accuracy)]
-    } else {
-      even
-    },
-    reward: reward,
-    discount: discount,
+    states: @states,
+    actions: @actions,
+    observations: @observations,
+    start: @start,
+    transition: (side, move) => if move == :listen { [(side, 1.0)] } else { @after_opening },
+    observation: (side, move) => if move == :listen { @hints(side) } else { even },
+    reward: (side, move) => if move == :listen { -@listening_cost } else { reward(side, move) },
+    discount: @discount,
   )
 }
+
+fn Tiger.hints(self, side: Side) -> List<(Side, F64)> {
+  [(side, @accuracy), (if side == :left { :right } else { :left }, 1.0 - @accuracy)]
+}
+
+// Returns the tiger problem with nothing changed.
+pub fn model() -> Model<Side, Move, Side> { Tiger {}.model() }
 
 pub type Round = behind(Side) | over
 

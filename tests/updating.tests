@@ -1,7 +1,7 @@
 import pomdp { Model, Updater }
 import random
 import ./plain
-import ./tiger
+import ./tiger { Tiger }
 
 test "two hints that agree make one side much likelier" {
   var updater = Updater(tiger.model())
@@ -15,7 +15,7 @@ test "two hints that agree make one side much likelier" {
 }
 
 test "an impossible observation is reported, and leaves the belief unchanged" {
-  var updater = Updater(tiger.model(accuracy: 1.0))
+  var updater = Updater(Tiger { accuracy: 1.0 }.model())
   updater.update(:listen, :left)
   expect updater.update(:listen, :right) fails :impossible_observation
   expect updater.belief() == [(:left, 1.0)] and updater.probability(:right) == 0.0
