@@ -1,12 +1,12 @@
 // Choosing among the actions that are available, in the tiger problem.
-import pomdp { ActionBounds, AvailableError, Policy }
+import pomdp { ActionBounds, AvailableError, Model, Policy }
 import ./tiger { Move, Side, Tiger }
 
 const doors: List<Move> = [:open_left, :open_right]
 
 fn solved() -> Policy<Side, Move, Side> { pomdp.solve(tiger.model(), max_backups: 10_000).policy }
 
-fn rounded(reported: [ActionBounds<Move>]) -> List<Text> {
+fn rounded<Action: Owned + Shown>(reported: [ActionBounds<Action>]) -> List<Text> {
   reported.map(bounds => "{bounds.action} {bounds.lower.to_fixed(3)} to {bounds.upper.to_fixed(3)}")
 }
 
@@ -103,4 +103,43 @@ test "a refusal says what's wrong with the list" {
   expect "{AvailableError.none_available}" == "the list of available actions is empty"
   refusal = AvailableError.undeclared_action("repair")
   expect "{refusal}" == "repair is listed as available, but the model doesn't have it"
+}
+
+type Goods = whole | apart | mended | gone
+type Deal = sell | scrap | mend
+
+// Each deal leads to one state, and earns this much.
+table outcome(goods: Goods, deal: Deal) -> (Goods, F64) {
+  :gone             | _      => (:gone, 0.0)
+  :apart            | :sell  => (:gone, 0.0)
+  _                 | :sell  => (:gone, 100.0)
+  _                 | :scrap => (:gone, 10.0)
+  :whole            | :mend  => (:apart, 0.0)
+  :apart or :mended | :mend  => (:mended, 0.0)
+}
+
+test "a list gets a poor choice among unexplored actions, until going on explores them" {
+  model = Model<Goods, Deal, Bool>.new(
+    states: Goods.all,
+    actions: Deal.all,
+    observations: [false],
+    start: [(:whole, 1.0)],
+    transition: (goods, deal) => [(outcome(goods, deal).0, 1.0)],
+    observation: (_, _) => [(false, 1.0)],
+    reward: (goods, deal) => outcome(goods, deal).1,
+    discount: 0.95,
+  )
+
+  solved = pomdp.solve(model, max_backups: 1000)
+  expect solved.lower.is_near(100.0, 1e-9) and solved.upper.is_near(100.0, 1e-9)
+
+  (whole, listed) = ([(Goods.whole, 1.0)], [Deal.scrap, :mend])
+  expect solved.policy.action_among(whole, listed) == :scrap
+  expect rounded(solved.policy.action_bounds_among(whole, listed))
+    == ["scrap 10.000 to 10.000", "mend 9.500 to 90.250"]
+
+  explored = pomdp.resume(solved.policy, max_backups: 1000, belief: [(:apart, 1.0)]).policy
+  expect explored.action_among(whole, listed) == :mend
+  expect rounded(explored.action_bounds_among(whole, listed))
+    == ["scrap 10.000 to 10.000", "mend 90.250 to 90.250"]
 }

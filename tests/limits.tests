@@ -1,5 +1,6 @@
 // Counts the solver's work from outside, by how far it has moved the bounds.
 import pomdp { Model }
+import ./tiger
 
 // The start earns 0 forever. Two states that it never reaches earn 1 and -1, which is all that
 // keeps the bounds apart. Each sweep or backup multiplies them by the discount, so at 0.5 they
@@ -43,4 +44,10 @@ test "going on shows exactly as many more backups as were allowed, and no sweeps
 test "1,000 sweeps are allowed by default" {
   solution = pomdp.solve(standstill([(0, 1.0)], discount: 0.999), max_backups: 0)
   expect solution.upper.is_near(1000.0 * 0.999.powi(1000), 1e-6)
+}
+
+test "with a target of 0, the tiger stops where floats can't close the gap" {
+  solution = pomdp.solve(tiger.from_readme.model(), max_backups: 1_000_000, target_gap: 0.0)
+  expect solution.stop_reason == :out_of_precision and solution.backups == 1586
+  for bound in [solution.lower, solution.upper] { expect bound.is_near(19.37137, 0.000005) }
 }

@@ -141,3 +141,50 @@ test "the bounds count a rare event as its average" (seed: u32, budget: Budget, 
     expect bounds.lower <= value.high + rounding and bounds.upper >= value.low - rounding
   }
 }
+
+type Fruit = green | ripe | over
+type Chore = wait | pick
+
+// Waiting ripens green fruit with this chance, and picking ends the task.
+fn orchard(
+  start: [(Fruit, F64)],
+  chance: F64,
+  if_green: F64,
+  if_ripe: F64,
+) -> Model<Fruit, Chore, Bool> {
+  Model<Fruit, Chore, Bool>.new(
+    states: Fruit.all,
+    actions: Chore.all,
+    observations: [false],
+    start: start,
+    transition: (fruit, chore) => if chore == :pick {
+      [(:over, 1.0)]
+    } else if fruit == :green {
+      [(:green, 1.0 - chance), (:ripe, chance)]
+    } else {
+      [(fruit, 1.0)]
+    },
+    observation: (_, _) => [(false, 1.0)],
+    reward: (fruit, chore) => if chore == :pick {
+      [if_green, if_ripe, 0.0][Int(fruit)]
+    } else {
+      0.0
+    },
+    discount: 0.99,
+  )
+}
+
+// In these two, each wait barely moves the belief, but the search mustn't take that for a circle.
+test "a rare state's odds count as they grow, however small they stay" {
+  model = orchard([(:green, 1.0)], chance: 1e-20, if_green: 0.0, if_ripe: 1e20)
+  solution = pomdp.solve(model, max_backups: 100_000)
+  expect solution.stop_reason == :reached_target
+  expect solution.lower <= 36.603235 and solution.upper >= 36.603225
+}
+
+test "a slight drift in even odds counts, if enough is at stake" {
+  model = orchard([(:green, 0.5), (:ripe, 0.5)], chance: 1e-7, if_green: -1e7, if_ripe: 1e7)
+  solution = pomdp.solve(model, max_backups: 100_000)
+  expect solution.stop_reason == :reached_target
+  expect solution.lower <= 36.603055 and solution.upper >= 36.603045
+}

@@ -1,4 +1,4 @@
-import pomdp { Policy, Solution }
+import pomdp { Model, Policy, Solution }
 import ./tiger { Move, Side, Tiger }
 
 fn solved() -> Solution<Side, Move, Side> { pomdp.solve(tiger.model(), max_backups: 100) }
@@ -111,4 +111,53 @@ test "the order makes no difference where a state is listed three times" {
   listed: List<(Side, F64)> = [(:left, 0.1), (:left, 0.2), (:left, 0.3), (:right, 0.4)]
   expect verdict(Tiger { after_opening: listed.reversed() }, Tiger { after_opening: listed })
     == "loads"
+}
+
+type Machine = good | worn
+type Sound = quiet | rattle
+
+// The action's upper bound comes out a rounding below its lower, which mustn't be taken for a bug.
+test "a loaded policy still allows for bounds that cross by a rounding" {
+  model = Model<Machine, Char, Sound>.new(
+    states: Machine.all,
+    actions: ['a'],
+    observations: Sound.all,
+    start: [(:good, 1.0)],
+    transition: (_, _) => [(:good, 0.2), (:worn, 0.8)],
+    observation: (machine, _) => match machine {
+      :good => [(:quiet, 0.5), (:rattle, 0.5)]
+      :worn => [(:quiet, 0.9), (:rattle, 0.1)]
+    },
+    reward: (machine, _) => if machine == :good { 1.0 } else { -5.0 },
+    discount: 0.9,
+  )
+
+  policy = Policy.load(pomdp.solve(model, max_backups: 100).policy.save(), model)
+  [bounds] = policy.action_bounds([(:good, 1.0)]) else panic("there's one action")
+  expect bounds.lower.is_near(-33.2, 1e-12) and bounds.upper == bounds.lower
+}
+
+test "a policy loads with items of another type that print the same" {
+  even: List<(Text, F64)> = [("left", 0.5), ("right", 0.5)]
+  in_words = Model<Text, Text, Text>.new(
+    states: ["left", "right"],
+    actions: ["listen", "open_left", "open_right"],
+    observations: ["left", "right"],
+    start: even,
+    transition: (side, move) => if move == "listen" { [(side, 1.0)] } else { even },
+    observation: (side, move) => if move == "listen" {
+      [(side, 0.85), (if side == "left" { "right" } else { "left" }, 0.15)]
+    } else {
+      even
+    },
+    reward: (side, move) => {
+      if move == "listen" { -1.0 } else if move == "open_{side}" { -100.0 } else { 10.0 }
+    },
+    discount: 0.95,
+  )
+
+  saved = pomdp.solve(tiger.from_readme.model(), max_backups: 10_000).policy.save()
+  policy = Policy.load(saved, in_words)
+  expect policy.action(even) == "listen"
+  expect policy.action([("left", 0.97), ("right", 0.03)]) == "open_right"
 }

@@ -25,8 +25,13 @@ pub data Tiger {
   start: List<(Side, F64)> = even,
   after_opening: List<(Side, F64)> = even,
   accuracy: F64 = 0.85,
+  // The odds of a wrong hint, if they aren't worked out from the accuracy.
+  error_rate: F64? = none,
   listening_cost: F64 = 1.0,
 }
+
+// README.md writes 0.15, which is a rounding away from 1 - 0.85, and so makes another model.
+pub const from_readme = Tiger { error_rate: 0.15 }
 
 pub fn Tiger.model(self) -> Model<Side, Move, Side> {
   Model.new(
@@ -42,7 +47,8 @@ pub fn Tiger.model(self) -> Model<Side, Move, Side> {
 }
 
 fn Tiger.hints(self, side: Side) -> List<(Side, F64)> {
-  [(side, @accuracy), (if side == :left { :right } else { :left }, 1.0 - @accuracy)]
+  other: Side = if side == :left { :right } else { :left }
+  [(side, @accuracy), (other, @error_rate else (1.0 - @accuracy))]
 }
 
 // Returns the tiger problem with nothing changed.

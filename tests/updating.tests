@@ -1,4 +1,4 @@
-import pomdp { Model, Updater }
+import pomdp { Model, UpdateError, Updater }
 import random
 import ./plain
 import ./tiger { Tiger }
@@ -29,6 +29,25 @@ test "an action or an observation that wasn't declared is reported" {
   expect updater.update(9, 0) fails :undeclared_action
   expect updater.update(0, 9) fails :undeclared_observation
   expect updater.belief() == before and updater.probability(9) == 0.0
+}
+
+test "each failure of an update says what's wrong" {
+  expect "{UpdateError.impossible_observation}"
+    == "the model says that this observation is impossible here"
+  expect "{UpdateError.undeclared_action}" == "the model doesn't have this action"
+  expect "{UpdateError.undeclared_observation}" == "the model doesn't have this observation"
+}
+
+test "copies of an updater each follow their own belief, with one policy" {
+  solution = pomdp.solve(tiger.model(), max_backups: 10_000)
+  var first = copy solution.updater, second = copy solution.updater
+  for _ in 0..2 { first.update(:listen, :left) }
+  second.update(:listen, :right)
+  expect first.probability(:left).is_near(0.9698, 0.00005)
+  expect second.probability(:left).is_near(0.15, 1e-15)
+  expect solution.updater.probability(:left) == 0.5
+  expect solution.policy.action(first.belief()) == :open_right
+  expect solution.policy.action(second.belief()) == :listen
 }
 
 test "the belief can be replaced, but only by a distribution" {
