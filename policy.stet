@@ -2,12 +2,14 @@
 
 import bytes { Bytes }
 import ./available { AvailableError, is_usable, positions_of }
+import ./core/bounds { Bounds }
 import ./core/lower { LowerBound }
 import ./core/odds { Declared, OddsError, is_well_formed }
 import ./core/ranking { first_highest, is_first_highest }
 import ./core/sealing
-import ./core/search { Bounds }
+import ./core/search { Search }
 import ./core/sweeps
+import ./core/trial { Trial }
 import ./core/upper { UpperBound }
 import ./model { Model }
 import ./saving { Fingerprint, LoadError }
@@ -18,7 +20,7 @@ pub data ActionBounds<Action: Owned> { action: Action, lower: F64, upper: F64 }
 // Works at any belief, but its bounds are tightest at those that the search explored.
 pub type Policy<State: Key + Copy + Owned + Shown, Action: Key + Copy + Owned + Shown, Observation: Key + Copy + Owned + Shown> {
   internal model: Model<State, Action, Observation>,
-  internal bounds: Frozen<Bounds>,
+  internal search: Search,
   internal max_rounding: F64,
 }
 
@@ -52,7 +54,8 @@ pub fn Policy.action_bounds(self, belief: [(State, F64)]) -> List<ActionBounds<A
   }
 
   lowers = @lower_bounds(belief)
-  uppers = @bounds.upper.of_actions(@model.dynamics.prospects(@model.states.distribution(belief)))
+  uppers =
+    @search.bounds.upper.of_actions(@model.dynamics.prospects(@model.states.distribution(belief)))
   List.filled_by(lowers.size, i => ActionBounds {
     action: @model.actions.items[i],
     lower: lowers[i],
@@ -80,7 +83,7 @@ pub fn Policy.action_among(self, belief: [(State, F64)], available: [Action]) ->
   positions = positions_of(available, @model.actions.value)
 
   // The others are left out before ties are judged, since only a tie with the highest is restored.
-  lowers = @bounds.lower.for_choosing(odds, @model.dynamics.prospects_of(positions, odds))
+  lowers = @search.bounds.lower.for_choosing(odds, @model.dynamics.prospects_of(positions, odds))
   @model.actions.items[positions[first_highest(lowers)]]
 }
 
@@ -123,8 +126,8 @@ pub fn Policy.action_bounds_among(
   odds = @model.states.distribution(belief)
   positions = positions_of(available, @model.actions.value)
   prospects = @model.dynamics.prospects_of(positions, odds)
-  lowers = @bounds.lower.for_choosing(odds, prospects)
-  uppers = @bounds.upper.of_actions(prospects)
+  lowers = @search.bounds.lower.for_choosing(odds, prospects)
+  uppers = @search.bounds.upper.of_actions(prospects)
   List.filled_by(positions.size, i => ActionBounds {
     action: @model.actions.items[positions[i]],
     lower: lowers[i],
@@ -132,11 +135,33 @@ pub fn Policy.action_bounds_among(
   })
 }
 
-data SavedPolicy is Bytes { model: Fingerprint, bounds: Frozen<Bounds> }
+data SavedPolicy is Bytes { model: Fingerprint, bounds: SavedSearch }
+
+// Saved bytes have the unfinished trial beside the two bounds, in one record.
+data SavedSearch {
+  lower: Frozen<LowerBound>,
+  upper: Frozen<UpperBound>,
+  unfinished: Frozen<Trial>? = none,
+}
+
+fn SavedSearch.of(search: Search) -> SavedSearch {
+  SavedSearch {
+    lower: search.bounds.lower,
+    upper: search.bounds.upper,
+    unfinished: search.unfinished,
+  }
+}
+
+fn SavedSearch.restored(self) -> Search {
+  Search { bounds: Bounds { lower: @lower, upper: @upper }, unfinished: @unfinished }
+}
 
 // Returns the policy as bytes. They don't hold the model, so `load` has to be given it.
 pub fn Policy.save(self) -> List<u8> {
-  sealing.seal(:policy, SavedPolicy { model: Fingerprint.of(@model), bounds: @bounds })
+  sealing.seal(:policy, SavedPolicy {
+    model: Fingerprint.of(@model),
+    bounds: SavedSearch.of(@search),
+  })
 }
 
 // Brings back a policy from `save`, with no backups or sweeps. The model has to be the same as the
@@ -151,7 +176,7 @@ pub fn Policy.load(
 
   found = sealing.unseal<SavedPolicy>(:policy, saved) else fail :damaged
   if found.model.first_difference(Fingerprint.of(model)) is some(part) { fail :differs(part) }
-  Policy { bounds: found.bounds, max_rounding: model.dynamics.max_rounding(), model }
+  Policy { search: found.bounds.restored(), max_rounding: model.dynamics.max_rounding(), model }
 }
 
 spec fn Policy.is_belief(self, odds: [(State, F64)]) -> Bool {
@@ -166,7 +191,7 @@ spec fn Policy.is_declared_before(self, first: Action, second: Action) -> Bool {
 
 fn Policy.lower_bounds(self, belief: [(State, F64)]) -> List<F64> {
   odds = @model.states.distribution(belief)
-  @bounds.lower.for_choosing(odds, @model.dynamics.prospects(odds))
+  @search.bounds.lower.for_choosing(odds, @model.dynamics.prospects(odds))
 }
 
 // Bounds that have met can cross by a rounding error, and the gap is then 0. A wider crossing means

@@ -4,6 +4,7 @@
 pub module
 
 import ./available
+import ./core/bounds
 import ./core/lower { LowerBound }
 import ./core/odds { Distribution, is_well_formed }
 import ./core/search
@@ -31,7 +32,7 @@ pub type AvailableError = available.AvailableError
 pub type LoadError = saving.LoadError
 pub type Difference = saving.Difference
 
-pub type Gap = search.Gap
+pub type Gap = bounds.Gap
 pub type SweepLimit = sweeps.SweepLimit
 pub type StopReason = search.StopReason
 
@@ -75,13 +76,13 @@ pub fn solve<State: Key + Copy + Owned + Shown, Action: Key + Copy + Owned + Sho
   claim if result.gap <= target_gap { result.stop_reason == :reached_target }
 
   // The bounds that are reported are the policy's own, at the start.
-  spec own = result.policy.bounds
+  spec own = result.policy.search.bounds
   claim identical(result.lower, own.lower.at(model.dynamics.start))
   claim identical(result.upper, max(own.upper.at(model.dynamics.start), result.lower))
   claim identical(result.updater, Updater.new(model)) and identical(result.policy.model, model)
 
   outcome = search.run(model.dynamics.value, max_backups, target_gap, max_sweeps)
-  spec (bounds, root) = (outcome.bounds, model.dynamics.start)
+  spec (bounds, root) = (outcome.search.bounds, model.dynamics.start)
   proof uncrossing_keeps_verdict(bounds.upper.at(root), bounds.lower.at(root), target_gap)
   report(model, model.dynamics.start, outcome)
 }
@@ -99,7 +100,7 @@ pub fn resume<State: Key + Copy + Owned + Shown, Action: Key + Copy + Owned + Sh
 ) -> Solution<State, Action, Observation> fails OddsError {
   claim if succeeds { search.tighten.calls.size == 1 }
   claim before search.tighten(begun, _, _, budget, target) {
-    identical(begun, policy.bounds) and budget == max_backups and identical(target, target_gap)
+    identical(begun, policy.search) and budget == max_backups and identical(target, target_gap)
   }
 
   claim sweeps.bracket never called
@@ -118,7 +119,7 @@ pub fn resume<State: Key + Copy + Owned + Shown, Action: Key + Copy + Owned + Sh
 
   // The next call has the same starting belief, and with no backups it has the same bounds.
   claim if succeeds { identical(result.policy.model, policy.model) }
-  claim if succeeds and result.backups == 0 { identical(result.policy.bounds, policy.bounds) }
+  claim if succeeds and result.backups == 0 { identical(result.policy.search, policy.search) }
 
   claim if succeeds {
     not result.upper < result.lower and identical(result.gap, result.upper - result.lower)
@@ -134,16 +135,16 @@ pub fn resume<State: Key + Copy + Owned + Shown, Action: Key + Copy + Owned + Sh
 
   model = policy.model
   root = if belief is some(odds) { model.states.distribution(odds) } else { model.dynamics.start }
-  outcome = search.tighten(policy.bounds, model.dynamics.value, root, max_backups, target_gap)
-  spec bounds = outcome.bounds
+  outcome = search.tighten(policy.search, model.dynamics.value, root, max_backups, target_gap)
+  spec bounds = outcome.search.bounds
   proof uncrossing_keeps_verdict(bounds.upper.at(root), bounds.lower.at(root), target_gap)
   report(model, root, outcome)
 }
 
 // The bounds that are reported are the policy's own at this belief, and the updater begins there.
 spec fn Solution.is_for(self, root: Distribution) -> Bool {
-  identical(@lower, @policy.bounds.lower.at(root))
-    and identical(@upper, max(@policy.bounds.upper.at(root), @lower))
+  identical(@lower, @policy.search.bounds.lower.at(root))
+    and identical(@upper, max(@policy.search.bounds.upper.at(root), @lower))
     and identical(@updater, Updater.at(@policy.model, root))
 }
 
@@ -153,12 +154,12 @@ fn report<State: Key + Copy + Owned + Shown, Action: Key + Copy + Owned + Shown,
   root: Distribution,
   outcome: search.Outcome,
 ) -> Solution<State, Action, Observation> {
-  search.Outcome { bounds, backups, stop_reason } = outcome
+  search.Outcome { search: found, backups, stop_reason } = outcome
   max_rounding = model.dynamics.max_rounding()
-  lower = bounds.lower.at(root)
-  upper = uncrossed(bounds.upper.at(root), lower, max_rounding)
+  lower = found.bounds.lower.at(root)
+  upper = uncrossed(found.bounds.upper.at(root), lower, max_rounding)
   Solution {
-    policy: Policy { model, bounds, max_rounding },
+    policy: Policy { model, search: found, max_rounding },
     updater: Updater.at(model, root),
     lower,
     upper,

@@ -8,7 +8,7 @@ const rounding = 1e-9
 // Returns the furthest that an upper bound is below its lower bound at this belief.
 fn crossing(policy: Policy<Int, Int, Int>, odds: [F64]) -> F64 {
   belief = policy.model.states.distribution(plain.numbered(odds))
-  search.Bounds { lower, upper, .. } = policy.bounds.value
+  bounds.Bounds { lower, upper } = policy.search.bounds
   var furthest = lower.at(belief) - upper.at(belief)
   for prospect in policy.model.dynamics.prospects(belief) {
     furthest = max(furthest, lower.of_actions([prospect])[0] - upper.of_actions([prospect])[0])

@@ -141,7 +141,7 @@ pub fn restore(
 
 // A saved policy comes back with exactly its bounds, or is refused for a difference in the model.
 pub fn reload(policy: Policy<Int, Int, Int>, model: Model<Int, Int, Int>) -> Policy<Int, Int, Int> {
-  claim if succeeds { identical(result.bounds, policy.bounds) }
+  claim if succeeds { identical(result.search, policy.search) }
   claim succeeds or fails LoadError.differs(_)
   claim succeeds == (Fingerprint.of(policy.model) == Fingerprint.of(model))
 

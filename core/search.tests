@@ -4,9 +4,10 @@ import ./samples { tiger }
 test "the bounds close in on the tiger problem's known value" {
   dynamics = tiger()
   outcome = run(dynamics, 100_000, 0.001, 1000)
-  expect outcome.stop_reason == :reached_target and outcome.bounds.gap(dynamics.start) <= 0.001
-  expect outcome.bounds.lower.at(dynamics.start) <= 19.37145
-  expect outcome.bounds.upper.at(dynamics.start) >= 19.37135
+  expect outcome.stop_reason == :reached_target
+    and outcome.search.bounds.gap(dynamics.start) <= 0.001
+  expect outcome.search.bounds.lower.at(dynamics.start) <= 19.37145
+  expect outcome.search.bounds.upper.at(dynamics.start) >= 19.37135
 }
 
 test "a small budget is spent exactly, even in the middle of a trial" {
@@ -23,5 +24,5 @@ test "nothing is explored if the starting bounds meet the target" {
 test "a target of 0 doesn't use up an endless budget" {
   dynamics = tiger(discount: each(0.0, 0.3, 0.5, 0.6))
   outcome = run(dynamics, 1 << 50, 0.0, 1000)
-  expect outcome.backups < 10_000 and outcome.bounds.gap(dynamics.start) < 1e-12
+  expect outcome.backups < 10_000 and outcome.search.bounds.gap(dynamics.start) < 1e-12
 }

@@ -3,10 +3,10 @@
 
 import bytes { Bytes }
 import random
+import ./bounds { Bounds, Gap }
 import ./dynamics { Dynamics, is_alike }
 import ./odds { Distribution }
 import ./ranking { first_highest }
-import ./search { Bounds, Gap }
 
 // Each trial goes deep enough to leave this part of the gap. Aiming for the target at once would
 // spend a small budget on beliefs that are too far off to matter yet.
