@@ -22,22 +22,9 @@ pub fn Bounds.new(dynamics: Dynamics, effort: Effort) -> Bounds {
 pub fn Bounds.gap(self, belief: Distribution) -> F64 { @upper.at(belief) - @lower.at(belief) }
 
 // This is the step that the budget counts. Returns whether it tightened either bound at the belief.
-// `lap` is empty, or has the beliefs that led here and then this one.
-pub fn Bounds.back_up(
-  edit self,
-  dynamics: Dynamics,
-  belief: Distribution,
-  lap: [Distribution],
-  tries_repeating: Bool,
-) -> Bool {
-  // Where nothing changes, looking one step ahead only shrinks a bound's error by the discount.
-  // These two look to the end at once. They cost more, so they're kept for long trials.
-  has_leapt =
-    tries_repeating and @lower.edit_value(lower => lower.improve_by_repeating(dynamics, belief))
-  has_dropped = @upper.edit_value(upper => upper.improve_by_circle(dynamics, lap))
-
+pub fn Bounds.back_up(edit self, dynamics: Dynamics, belief: Distribution) -> Bool {
   prospects = dynamics.prospects(belief)
-  has_risen = @lower.edit_value(lower => lower.improve(dynamics, belief, prospects))
-  has_fallen = @upper.edit_value(upper => upper.improve(belief, prospects))
-  has_leapt or has_dropped or has_risen or has_fallen
+  has_raised_lower = @lower.edit_value(lower => lower.improve(dynamics, belief, prospects))
+  has_lowered_upper = @upper.edit_value(upper => upper.improve(belief, prospects))
+  has_raised_lower or has_lowered_upper
 }

@@ -79,14 +79,14 @@ pub fn LowerBound.improve_by_repeating(
   belief: Distribution,
 ) -> Bool {
   horizon = 1.0 / (1.0 - dynamics.discount)
-  var has_risen = false
+  var has_added = false
   for action in dynamics.actions {
     if mean(belief, action.rewards) * horizon <= @at(belief) { continue }
     plane = action.worst_rewards_ahead().map(reward => reward * horizon)
-    if @add_if_better(plane, belief) { has_risen = true }
+    if @add_if_better(plane, belief) { has_added = true }
   }
 
-  has_risen
+  has_added
 }
 
 fn LowerBound.add_if_better(edit self, plane: [F64], belief: Distribution) -> Bool {

@@ -1,12 +1,15 @@
 // Explores the beliefs that can be reached from a root belief, and tightens both bounds at them.
 // This is heuristic search value iteration (Smith and Simmons, 2005).
+//
+// This file runs one trial after another, and decides when a call stops. What a trial does is in
+// trial.stet.
 
 import ./bounds { Bounds, Gap }
 import ./dynamics { Dynamics }
 import ./lower { LowerBound }
 import ./odds { Distribution }
 import ./sweeps { Effort, SweepLimit, bracket }
-import ./trial { Trial, long_trial }
+import ./trial { Trial }
 import ./upper { UpperBound }
 
 // The starting bounds are worked out to within this part of the target gap.
@@ -93,7 +96,7 @@ pub fn tighten(
 
 data Progress { backups: Size, is_stuck: Bool }
 
-// Makes the backups of one trial, or as many of them as the budget allows.
+// Makes the backups of one trial, or as many of them as what's left of the call's budget allows.
 fn Search.run_trial(
   edit self,
   dynamics: Dynamics,
@@ -113,9 +116,7 @@ fn Search.run_trial(
   loop {
     decreases budget - backups
 
-    belief = trial.next(@bounds, dynamics)
-    lap = trial.lap()
-    if @bounds.back_up(dynamics, belief, lap, lap.size >= long_trial) { trial.has_improved = true }
+    trial.advance(edit @bounds, dynamics)
     backups += 1
     if trial.is_over() or backups == budget { break }
   }
