@@ -93,6 +93,7 @@ pub fn Trial.was_futile(self, target_gap: Gap) -> Bool {
 // Makes the trial's next backup.
 pub fn Trial.advance(edit self, edit bounds: Bounds, dynamics: Dynamics) {
   claim terminates
+  claim Bounds.back_up.calls.size == 1
 
   if @stage == :descending { @stage = @descend(bounds, dynamics) }
 
@@ -113,7 +114,7 @@ fn Trial.descend(edit self, bounds: Bounds, dynamics: Dynamics) -> Stage {
   claim terminates
 
   while @spare_backups() > 0 {
-    decreases @quota - @backups - @path.size
+    decreases @spare_backups()
 
     is_long = @path.size >= long_depth
     @allowed_gap /= dynamics.discount
