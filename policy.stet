@@ -4,7 +4,7 @@ import bytes { Bytes }
 import ./available { AvailableError, is_usable, positions_of }
 import ./core/bounds { Bounds }
 import ./core/lower { LowerBound }
-import ./core/odds { Declared, OddsError, is_well_formed }
+import ./core/odds { Declared, Distribution, OddsError, is_well_formed }
 import ./core/ranking { first_highest, is_first_highest }
 import ./core/sealing
 import ./core/search { Search }
@@ -21,7 +21,15 @@ pub data ActionBounds<Action: Owned> { action: Action, lower: F64, upper: F64 }
 pub type Policy<State: Key + Copy + Owned + Shown, Action: Key + Copy + Owned + Shown, Observation: Key + Copy + Owned + Shown> {
   internal model: Model<State, Action, Observation>,
   internal search: Search,
-  internal max_rounding: F64,
+  // This is kept because it takes a pass over every reward.
+  internal readonly max_rounding: F64,
+}
+
+internal fn Policy.new(
+  take model: Model<State, Action, Observation>,
+  take search: Search,
+) -> Policy<State, Action, Observation> {
+  Policy { max_rounding: model.dynamics.max_rounding(), model, search }
 }
 
 // Returns the action with the highest lower bound. A tie goes to the first one declared. A
@@ -30,12 +38,13 @@ pub fn Policy.action(self, belief: [(State, F64)]) -> Action fails OddsError {
   claim if succeeds { @is_belief(belief) }
   claim if @is_belief(belief) { succeeds or fails OddsError.bad_total(_) }
   claim if succeeds {
+    lowers = @lower_bounds(@model.states.distribution(belief), @every_position())
     any position, action in @model.actions.items {
-      identical(action, result) and is_first_highest(@lower_bounds(belief), position)
+      identical(action, result) and is_first_highest(lowers, position)
     }
   }
 
-  @model.actions.items[first_highest(@lower_bounds(belief))]
+  @choose(@model.states.distribution(belief), @every_position())
 }
 
 // Returns the bounds for every action, in the order they were declared.
@@ -47,20 +56,14 @@ pub fn Policy.action_bounds(self, belief: [(State, F64)]) -> List<ActionBounds<A
 
   claim if @is_belief(belief) { succeeds or fails OddsError.bad_total(_) }
   claim if succeeds {
-    result.size == @lower_bounds(belief).size and every position, bounds in result {
-      identical(bounds.lower, @lower_bounds(belief)[position])
+    lowers = @lower_bounds(@model.states.distribution(belief), @every_position())
+    result.size == lowers.size and every position, bounds in result {
+      identical(bounds.lower, lowers[position])
         and identical(some(bounds.action), @model.actions.items.get(position))
     }
   }
 
-  lowers = @lower_bounds(belief)
-  uppers =
-    @search.bounds.upper.of_actions(@model.dynamics.prospects(@model.states.distribution(belief)))
-  List.filled_by(lowers.size, i => ActionBounds {
-    action: @model.actions.items[i],
-    lower: lowers[i],
-    upper: uncrossed(uppers[i], lowers[i], @max_rounding),
-  })
+  @report(@model.states.distribution(belief), @every_position())
 }
 
 // Returns the best of the `available` actions, by the rule of `action`. The list is for this one
@@ -80,11 +83,7 @@ pub fn Policy.action_among(self, belief: [(State, F64)], available: [Action]) ->
   claim before positions_of(_, _) { Declared.distribution returned _ }
 
   odds = @model.states.distribution(belief)
-  positions = positions_of(available, @model.actions.value)
-
-  // The others are left out before ties are judged, since only a tie with the highest is restored.
-  lowers = @search.bounds.lower.for_choosing(odds, @model.dynamics.prospects_of(positions, odds))
-  @model.actions.items[positions[first_highest(lowers)]]
+  @choose(odds, positions_of(available, @model.actions.value))
 }
 
 // Returns the bounds for each of the `available` actions, once, in the order they were declared.
@@ -124,9 +123,29 @@ pub fn Policy.action_bounds_among(
   claim before positions_of(_, _) { Declared.distribution returned _ }
 
   odds = @model.states.distribution(belief)
-  positions = positions_of(available, @model.actions.value)
-  prospects = @model.dynamics.prospects_of(positions, odds)
-  lowers = @search.bounds.lower.for_choosing(odds, prospects)
+  @report(odds, positions_of(available, @model.actions.value))
+}
+
+// Giving no list is the same as listing every action.
+fn Policy.every_position(self) -> List<Size> {
+  List.filled_by(@model.actions.items.size, position => position)
+}
+
+// Picks among the actions at these positions.
+fn Policy.choose(self, belief: Distribution, positions: [Size]) -> Action {
+  @model.actions.items[positions[first_highest(@lower_bounds(belief, positions))]]
+}
+
+// The other actions are left out before ties are judged, since only a tie with the highest is
+// restored.
+fn Policy.lower_bounds(self, belief: Distribution, positions: [Size]) -> List<F64> {
+  @search.bounds.lower.for_choosing(belief, @model.dynamics.prospects_of(positions, belief))
+}
+
+// Returns the bounds for the actions at these positions.
+fn Policy.report(self, belief: Distribution, positions: [Size]) -> List<ActionBounds<Action>> {
+  prospects = @model.dynamics.prospects_of(positions, belief)
+  lowers = @search.bounds.lower.for_choosing(belief, prospects)
   uppers = @search.bounds.upper.of_actions(prospects)
   List.filled_by(positions.size, i => ActionBounds {
     action: @model.actions.items[positions[i]],
@@ -176,7 +195,7 @@ pub fn Policy.load(
 
   found = sealing.unseal<SavedPolicy>(:policy, saved) else fail :damaged
   if found.model.first_difference(Fingerprint.of(model)) is some(part) { fail :differs(part) }
-  Policy { search: found.bounds.restored(), max_rounding: model.dynamics.max_rounding(), model }
+  Policy(model, found.bounds.restored())
 }
 
 spec fn Policy.is_belief(self, odds: [(State, F64)]) -> Bool {
@@ -187,11 +206,6 @@ spec fn Policy.is_declared_before(self, first: Action, second: Action) -> Bool {
   @model.actions.position(first) is some(earlier)
     and @model.actions.position(second) is some(later)
     and earlier < later
-}
-
-fn Policy.lower_bounds(self, belief: [(State, F64)]) -> List<F64> {
-  odds = @model.states.distribution(belief)
-  @search.bounds.lower.for_choosing(odds, @model.dynamics.prospects(odds))
 }
 
 // Bounds that have met can cross by a rounding error, and the gap is then 0. A wider crossing means

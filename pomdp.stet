@@ -154,18 +154,17 @@ fn report<State: Key + Copy + Owned + Shown, Action: Key + Copy + Owned + Shown,
   root: Distribution,
   outcome: search.Outcome,
 ) -> Solution<State, Action, Observation> {
-  search.Outcome { search: found, backups, stop_reason } = outcome
-  max_rounding = model.dynamics.max_rounding()
-  lower = found.bounds.lower.at(root)
-  upper = uncrossed(found.bounds.upper.at(root), lower, max_rounding)
+  policy = Policy(model, outcome.search)
+  lower = policy.search.bounds.lower.at(root)
+  upper = uncrossed(policy.search.bounds.upper.at(root), lower, policy.max_rounding)
   Solution {
-    policy: Policy { model, search: found, max_rounding },
+    policy,
     updater: Updater.at(model, root),
     lower,
     upper,
     gap: upper - lower,
-    backups,
-    stop_reason,
+    backups: outcome.backups,
+    stop_reason: outcome.stop_reason,
   }
 }
 
