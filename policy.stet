@@ -3,6 +3,7 @@
 import bytes { Bytes }
 import ./available { AvailableError, is_usable, positions_of }
 import ./core/bounds { Bounds }
+import ./core/lookahead
 import ./core/lower { LowerBound }
 import ./core/odds { Declared, Distribution, OddsError, is_well_formed }
 import ./core/ranking { first_highest, is_first_highest }
@@ -139,12 +140,15 @@ fn Policy.choose(self, belief: Distribution, positions: [Size]) -> Action {
 // The other actions are left out before ties are judged, since only a tie with the highest is
 // restored.
 fn Policy.lower_bounds(self, belief: Distribution, positions: [Size]) -> List<F64> {
-  @search.bounds.lower.for_choosing(belief, @model.dynamics.prospects_of(positions, belief))
+  @search.bounds.lower.for_choosing(
+    belief,
+    lookahead.prospects_of(@model.dynamics.value, positions, belief),
+  )
 }
 
 // Returns the bounds for the actions at these positions.
 fn Policy.report(self, belief: Distribution, positions: [Size]) -> List<ActionBounds<Action>> {
-  prospects = @model.dynamics.prospects_of(positions, belief)
+  prospects = lookahead.prospects_of(@model.dynamics.value, positions, belief)
   lowers = @search.bounds.lower.for_choosing(belief, prospects)
   uppers = @search.bounds.upper.of_actions(prospects)
   List.filled_by(positions.size, i => ActionBounds {

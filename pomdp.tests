@@ -1,5 +1,6 @@
 // These look at the bounds as the search left them, before a crossing is hidden by `uncrossed`.
 import random
+import ./core/lookahead
 import ./tests/plain { Problem }
 import ./tests/tiger
 
@@ -10,7 +11,7 @@ fn crossing(policy: Policy<Int, Int, Int>, odds: [F64]) -> F64 {
   belief = policy.model.states.distribution(plain.numbered(odds))
   bounds.Bounds { lower, upper } = policy.search.bounds
   var furthest = lower.at(belief) - upper.at(belief)
-  for prospect in policy.model.dynamics.prospects(belief) {
+  for prospect in lookahead.prospects(policy.model.dynamics.value, belief) {
     furthest = max(furthest, lower.of_actions([prospect])[0] - upper.of_actions([prospect])[0])
   }
 

@@ -1,6 +1,7 @@
 // The two bounds on the best value, and the backup that tightens them at one belief.
 
 import ./dynamics { Dynamics }
+import ./lookahead
 import ./lower { LowerBound }
 import ./odds { Distribution }
 import ./sweeps { Effort }
@@ -23,7 +24,7 @@ pub fn Bounds.gap(self, belief: Distribution) -> F64 { @upper.at(belief) - @lowe
 
 // This is the step that the budget counts. Returns whether it tightened either bound at the belief.
 pub fn Bounds.back_up(edit self, dynamics: Dynamics, belief: Distribution) -> Bool {
-  prospects = dynamics.prospects(belief)
+  prospects = lookahead.prospects(dynamics, belief)
   has_raised_lower = @lower.edit_value(lower => lower.improve(dynamics, belief, prospects))
   has_lowered_upper = @upper.edit_value(upper => upper.improve(belief, prospects))
   has_raised_lower or has_lowered_upper

@@ -1,8 +1,9 @@
 // A value that can certainly be earned from each belief. Each plane is what some plan earns.
 
 import bytes { Bytes }
-import ./dynamics { Dynamics, Effects, Prospect, step_rounding }
+import ./dynamics { Dynamics, Effects, step_rounding }
 import ./envelope { Envelope }
+import ./lookahead { Prospect }
 import ./odds { Distribution, mean }
 import ./ranking { first_highest, with_ties_restored }
 import ./sweeps { Effort, bracket }
@@ -14,11 +15,11 @@ pub LowerBound is Bytes
 // The first plans each repeat one action forever.
 pub fn LowerBound.new(dynamics: Dynamics, effort: Effort) -> LowerBound {
   // A pass over the model works out each action's values once.
-  claim Effects.values.calls.size <= dynamics.actions.size * effort.max_sweeps
+  claim lookahead.state_values.calls.size <= dynamics.actions.size * effort.max_sweeps
 
   planes = dynamics.actions.map(action => {
     bracket(dynamics.state_count, dynamics.discount, effort, values => {
-      action.values(dynamics.discount, values)
+      lookahead.state_values(action, dynamics.discount, values)
     }).low
   })
 
@@ -82,7 +83,7 @@ pub fn LowerBound.improve_by_repeating(
   var has_added = false
   for action in dynamics.actions {
     if mean(belief, action.rewards) * horizon <= @at(belief) { continue }
-    plane = action.worst_rewards_ahead().map(reward => reward * horizon)
+    plane = lookahead.worst_rewards(action).map(reward => reward * horizon)
     if @add_if_better(plane, belief) { has_added = true }
   }
 
@@ -102,5 +103,5 @@ fn LowerBound.plan_values(self, action: Effects, discount: F64, sequels: [Size])
     action.hints[state].sum(hint => hint.probability * @plans.value(sequels[hint.index], state))
   })
 
-  action.values(discount, on_arrival)
+  lookahead.state_values(action, discount, on_arrival)
 }

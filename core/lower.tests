@@ -3,7 +3,7 @@ import ./samples { left_by, tiger }
 const effort = Effort { tolerance: 1e-9, max_sweeps: 1000 }
 
 fn LowerBound.back_up(edit self, dynamics: Dynamics, belief: Distribution) -> Bool {
-  @improve(dynamics, belief, dynamics.prospects(belief))
+  @improve(dynamics, belief, lookahead.prospects(dynamics, belief))
 }
 
 test "at first, the best that's known is to listen forever" {

@@ -21,6 +21,7 @@ import bytes { Bytes }
 import random
 import ./bounds { Bounds, Gap }
 import ./dynamics { Dynamics, is_alike }
+import ./lookahead
 import ./odds { Distribution }
 import ./ranking { first_highest }
 
@@ -135,7 +136,7 @@ fn Trial.deepest(self) -> read Distribution { @path[@path.size - 1] }
 // what's left couldn't keep the root's gap above the aim.
 fn Trial.deeper(self, bounds: Bounds, dynamics: Dynamics, is_long: Bool) -> Distribution? {
   belief = @deepest()
-  prospects = dynamics.prospects(belief)
+  prospects = lookahead.prospects(dynamics, belief)
   prospect = prospects[first_highest(bounds.upper.of_actions(prospects))]
   excesses = prospect.branches.map(branch => {
     branch.probability * (bounds.gap(branch.belief) - @allowed_gap)

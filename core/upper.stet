@@ -5,8 +5,9 @@
 // corners, where the state is certain, which is known as the sawtooth bound.
 
 import bytes { Bytes }
-import ./dynamics { Dynamics, Prospect, is_alike }
+import ./dynamics { Dynamics, is_alike }
 import ./envelope { Envelope }
+import ./lookahead { Prospect }
 import ./odds { Distribution, mean }
 import ./ranking { highest }
 import ./sweeps { Effort, bracket }
@@ -134,7 +135,7 @@ pub fn UpperBound.improve_by_circle(edit self, dynamics: Dynamics, path: [Distri
 
   var best = -F64.infinity()
   for belief in circle {
-    for Prospect { reward, discount, branches, .. } in dynamics.prospects(belief) {
+    for Prospect { reward, discount, branches, .. } in lookahead.prospects(dynamics, belief) {
       exits = branches.filter(branch => not is_among(branch.belief, circle))
       each_time = reward + discount * exits.sum(exit => exit.probability * @at(exit.belief))
       best =

@@ -46,7 +46,7 @@ test "a backup never raises the bound anywhere" (points: List<u8>, probe: u8) {
   for point in points {
     belief = left_by(F64(point) / 255.0)
     before = upper.at(left_by(F64(probe) / 255.0))
-    _ = upper.improve(belief, tiger().prospects(belief))
+    _ = upper.improve(belief, lookahead.prospects(tiger(), belief))
     expect upper.at(left_by(F64(probe) / 255.0)) <= before + 1e-12
   }
 }
