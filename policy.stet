@@ -7,6 +7,7 @@ import ./core/lookahead
 import ./core/lower { LowerBound }
 import ./core/odds { Declared, Distribution, OddsError, is_well_formed }
 import ./core/ranking { first_highest, is_first_highest }
+import ./core/rounding { uncrossed }
 import ./core/sealing
 import ./core/search { Search }
 import ./core/sweeps
@@ -30,7 +31,7 @@ internal fn Policy.new(
   take model: Model<State, Action, Observation>,
   take search: Search,
 ) -> Policy<State, Action, Observation> {
-  Policy { max_rounding: model.dynamics.max_rounding(), model, search }
+  Policy { max_rounding: rounding.max_rounding(model.dynamics.value), model, search }
 }
 
 // Returns the action with the highest lower bound. A tie goes to the first one declared. A
@@ -210,14 +211,4 @@ spec fn Policy.is_declared_before(self, first: Action, second: Action) -> Bool {
   @model.actions.position(first) is some(earlier)
     and @model.actions.position(second) is some(later)
     and earlier < later
-}
-
-// Bounds that have met can cross by a rounding error, and the gap is then 0. A wider crossing means
-// that one of them is wrong, and a gap of 0 would pass that off as a perfect answer.
-internal fn uncrossed(upper: F64, lower: F64, max_rounding: F64) -> F64 {
-  if lower - upper > max_rounding {
-    panic("the bounds crossed by more than rounding can explain")
-  }
-
-  max(upper, lower)
 }

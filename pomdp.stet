@@ -7,11 +7,12 @@ import ./available
 import ./core/bounds
 import ./core/lower { LowerBound }
 import ./core/odds { Distribution, is_well_formed }
+import ./core/rounding { uncrossed }
 import ./core/search
 import ./core/sweeps
 import ./core/upper { UpperBound }
 import ./model
-import ./policy { uncrossed }
+import ./policy
 import ./saving
 import ./updater
 

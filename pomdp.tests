@@ -4,7 +4,7 @@ import ./core/lookahead
 import ./tests/plain { Problem }
 import ./tests/tiger
 
-const rounding = 1e-9
+const tolerance = 1e-9
 
 // Returns the furthest that an upper bound is below its lower bound at this belief.
 fn crossing(policy: Policy<Int, Int, Int>, odds: [F64]) -> F64 {
@@ -25,9 +25,9 @@ test "the bounds cross only by rounding" (seed: u32, max_backups: Budget, max_sw
   var rng = random.new(seed)
   problem = plain.random_problem(edit rng, rng.between(1, 6), 0.95 * rng.float())
   policy = solve(problem.model(), max_backups, 0.0, max_sweeps).policy
-  expect crossing(policy, problem.start) <= rounding
+  expect crossing(policy, problem.start) <= tolerance
   for _ in 0..10 {
-    expect crossing(policy, plain.random_odds(edit rng, problem.start.size)) <= rounding
+    expect crossing(policy, plain.random_odds(edit rng, problem.start.size)) <= tolerance
   }
 }
 
@@ -35,7 +35,7 @@ test "nor do they cross further where the search goes in circles" (seed: u32) {
   var rng = random.new(seed)
   problem = plain.circling_problem(edit rng, rng.between(1, 6), 0.999)
   policy = solve(problem.model(), 500, 0.0, max_sweeps: [1, 1000][rng.below(2)]).policy
-  expect crossing(policy, problem.start) <= 100.0 * rounding
+  expect crossing(policy, problem.start) <= 100.0 * tolerance
 }
 
 test "the crossing that's let pass in an ordinary problem is tiny" {
@@ -59,8 +59,9 @@ fn expect_undisturbed(problem: Problem, reward: F64) {
   expected = solve(problem.model(), max_backups: 200)
   disturbed = with_distant_reward(problem, reward)
   solution = solve(disturbed.model(), max_backups: 2000, max_sweeps: 1)
-  expect solution.lower <= expected.upper + rounding and solution.upper >= expected.lower - rounding
-  expect crossing(solution.policy, disturbed.start) <= rounding
+  expect solution.lower <= expected.upper + tolerance
+    and solution.upper >= expected.lower - tolerance
+  expect crossing(solution.policy, disturbed.start) <= tolerance
 }
 
 test "a huge reward elsewhere doesn't round a bound past the best value" (seed: u32) {

@@ -11,7 +11,7 @@ pub data Branch { observation: Size, probability: F64, belief: Distribution }
 pub data Prospect {
   reward: F64,
   // The reward as it would be if losses counted as gains, which is the scale of its rounding.
-  stakes: F64,
+  reward_magnitude: F64,
   discount: F64,
   branches: List<Branch>,
 }
@@ -29,7 +29,7 @@ pub fn prospects_of(dynamics: Dynamics, positions: [Size], belief: Distribution)
 fn prospect(dynamics: Dynamics, action: Effects, belief: Distribution) -> Prospect {
   Prospect {
     reward: expected_reward(action, belief),
-    stakes: belief.sum(state => state.probability * action.rewards[state.index].abs()),
+    reward_magnitude: belief.sum(state => state.probability * action.rewards[state.index].abs()),
     discount: dynamics.discount,
     branches: branches_after(dynamics, action, belief),
   }

@@ -1,11 +1,12 @@
 // A value that can certainly be earned from each belief. Each plane is what some plan earns.
 
 import bytes { Bytes }
-import ./dynamics { Dynamics, Effects, step_rounding }
+import ./dynamics { Dynamics, Effects }
 import ./envelope { Envelope }
 import ./lookahead { Prospect }
 import ./odds { Distribution, mean }
 import ./ranking { first_highest, with_ties_restored }
+import ./rounding
 import ./sweeps { Effort, bracket }
 
 pub type LowerBound { plans: Envelope }
@@ -39,16 +40,9 @@ pub fn LowerBound.for_choosing(self, belief: Distribution, prospects: [Prospect]
   with_ties_restored(@of_actions(prospects), prospects.map(prospect => @rounding(belief, prospect)))
 }
 
-// An action's bound has sums over the states now, the observations, and the states after each.
+// Returns how far rounding can move an action's bound.
 pub fn LowerBound.rounding(self, belief: Distribution, prospect: Prospect) -> F64 {
-  var widest = 0, later = 0.0
-  for branch in prospect.branches {
-    widest = max(widest, branch.belief.size)
-    later += branch.probability * @plans.magnitude(branch.belief)
-  }
-
-  terms = belief.size + prospect.branches.size + widest
-  step_rounding(terms, prospect.stakes + prospect.discount * later)
+  rounding.of_action(belief, prospect, @plans)
 }
 
 // Adds the best plan that takes one action and then follows a known plan, if that raises the bound

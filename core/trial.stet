@@ -20,10 +20,11 @@
 import bytes { Bytes }
 import random
 import ./bounds { Bounds, Gap }
-import ./dynamics { Dynamics, is_alike }
+import ./dynamics { Dynamics }
 import ./lookahead
 import ./odds { Distribution }
 import ./ranking { first_highest }
+import ./rounding { is_alike }
 
 // Each trial goes deep enough to leave this part of the gap. Aiming for the target at once would
 // spend a small budget on beliefs that are too far off to matter yet.

@@ -5,11 +5,12 @@
 // corners, where the state is certain, which is known as the sawtooth bound.
 
 import bytes { Bytes }
-import ./dynamics { Dynamics, is_alike }
+import ./dynamics { Dynamics }
 import ./envelope { Envelope }
 import ./lookahead { Prospect }
 import ./odds { Distribution, mean }
 import ./ranking { highest }
+import ./rounding { is_alike }
 import ./sweeps { Effort, bracket }
 
 // `dip` is how far the value is below the plane through the corners.
@@ -165,7 +166,7 @@ fn UpperBound.record(edit self, belief: Distribution, bound: F64) -> Bool {
 // value, so this adds the most that rounding them can take away. A corner is read back exactly.
 fn UpperBound.padded(self, belief: Distribution, value: F64) -> F64 {
   if belief.size == 1 { return value }
-  value + F64(@corners.size + 2) * F64.epsilon() * (mean(belief, @corners) - value).abs()
+  value + rounding.of_dip(@corners.size, mean(belief, @corners) - value)
 }
 
 fn UpperBound.lower_corner(edit self, state: Size, value: F64) {
