@@ -153,9 +153,9 @@ spec fn Solution.is_for(self, root: Distribution) -> Bool {
 fn report<State: Key + Copy + Owned + Shown, Action: Key + Copy + Owned + Shown, Observation: Key + Copy + Owned + Shown>(
   model: Model<State, Action, Observation>,
   root: Distribution,
-  outcome: search.Outcome,
+  take outcome: search.Outcome,
 ) -> Solution<State, Action, Observation> {
-  policy = Policy(model, outcome.search)
+  policy = Policy(model, take outcome.search)
   lower = policy.search.bounds.lower.at(root)
   upper = uncrossed(policy.search.bounds.upper.at(root), lower, policy.max_rounding)
   Solution {
