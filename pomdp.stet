@@ -76,11 +76,8 @@ pub fn solve<State: Key + Copy + Owned + Shown, Action: Key + Copy + Owned + Sho
   claim if result.stop_reason == :reached_target { not result.gap > target_gap }
   claim if result.gap <= target_gap { result.stop_reason == :reached_target }
 
-  // The bounds that are reported are the policy's own, at the start.
-  spec own = result.policy.search.bounds
-  claim identical(result.lower, own.lower.at(model.dynamics.start))
-  claim identical(result.upper, max(own.upper.at(model.dynamics.start), result.lower))
-  claim identical(result.updater, Updater.new(model)) and identical(result.policy.model, model)
+  // The report is for the start.
+  claim result.is_for(model.dynamics.start) and identical(result.policy.model, model)
 
   outcome = search.run(model.dynamics.value, max_backups, target_gap, max_sweeps)
   spec (bounds, root) = (outcome.search.bounds, model.dynamics.start)

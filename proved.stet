@@ -16,7 +16,7 @@ pub fn choose_and_report(
   (policy.action(belief), policy.action_bounds(belief))
 }
 
-// So it is with a list.
+// The action from a list is the first with the highest lower bound, in the report for that list.
 pub fn choose_and_report_among(
   policy: Policy<Int, Int, Int>,
   belief: [(Int, F64)],
@@ -111,8 +111,8 @@ pub fn Description.observe(self, belief: [(Int, F64)], action: Int, observation:
   true
 }
 
-// Saving a belief and setting it again, as after a restart, leaves the same states possible.
-pub fn restart(running: Updater<Int, Int, Int>) -> Updater<Int, Int, Int> {
+// Reading a belief as a list of floats, and setting that again, leaves the same states possible.
+pub fn read_and_set(running: Updater<Int, Int, Int>) -> Updater<Int, Int, Int> {
   claim succeeds or fails OddsError.bad_total(_)
   claim if succeeds {
     every state: Int {
@@ -120,12 +120,13 @@ pub fn restart(running: Updater<Int, Int, Int>) -> Updater<Int, Int, Int> {
     }
   }
 
-  var restarted = copy running
-  restarted.set_belief(running.belief())
-  restarted
+  var other = copy running
+  other.set_belief(running.belief())
+  other
 }
 
-// A saved belief comes back exactly, into any updater with the same states, whatever its odds are.
+// After a restart, a saved belief comes back exactly, into any updater with the same states,
+// whatever its odds are.
 pub fn restore(
   running: Updater<Int, Int, Int>,
   take other: Updater<Int, Int, Int>,
@@ -139,7 +140,8 @@ pub fn restore(
   other
 }
 
-// A saved policy comes back with exactly its bounds, or is refused for a difference in the model.
+// A saved policy comes back with exactly its bounds and its unfinished trial, or is refused for a
+// difference in the model.
 pub fn reload(policy: Policy<Int, Int, Int>, model: Model<Int, Int, Int>) -> Policy<Int, Int, Int> {
   claim if succeeds { identical(result.search, policy.search) }
   claim succeeds or fails LoadError.differs(_)

@@ -31,6 +31,7 @@ pub fn Updater.new(
   take model: Model<State, Action, Observation>,
 ) -> Updater<State, Action, Observation> {
   claim identical(result.model, model)
+  claim identical(result, Updater.at(model, model.dynamics.start))
   claim every state: Size {
     result.current.shares.has(state) == includes(model.dynamics.start, state)
   }
