@@ -1,8 +1,8 @@
 // These look at the bounds as the search left them, before a crossing is hidden by `uncrossed`.
 import random
 import ./core/lookahead
-import ./tests/plain { Problem }
-import ./tests/tiger
+import ./tests/helpers/plain { Problem }
+import ./tests/helpers/tiger
 
 const tolerance = 1e-9
 

@@ -1,4 +1,4 @@
-import ./samples { left_by, tiger }
+import ../tests/helpers/tiger_tables { left_by, tiger }
 
 test "listening branches on what's heard" {
   listen = prospects(tiger(accuracy: 0.75), left_by(0.5))[0]

@@ -1,6 +1,6 @@
 import sim
 import tasks
-import ./samples { tiger }
+import ../tests/helpers/tiger_tables { tiger }
 
 test "bounds that cross by a rounding error are reported as equal" {
   expect uncrossed(20.0, 19.0, max_rounding(tiger())) == 20.0

@@ -1,4 +1,4 @@
-import ./samples { tiger }
+import ../tests/helpers/tiger_tables { tiger }
 
 // The tiger problem's published value is 19.3714, to four places.
 test "the bounds close in on the tiger problem's known value" {

@@ -1,4 +1,4 @@
-import ./samples { left_by, tiger }
+import ../tests/helpers/tiger_tables { left_by, tiger }
 
 const effort = Effort { tolerance: 1e-9, max_sweeps: 1000 }
 

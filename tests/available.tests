@@ -1,6 +1,6 @@
 // Choosing among the actions that are available, in the tiger problem.
 import pomdp { ActionBounds, AvailableError, Model, Policy }
-import ./tiger { Move, Side, Tiger }
+import ./helpers/tiger { Move, Side, Tiger }
 
 const doors: List<Move> = [:open_left, :open_right]
 

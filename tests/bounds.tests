@@ -1,8 +1,8 @@
 // Compares the solver with slow, plain solvers on random problems.
 import pomdp { Policy }
 import random { Rng }
-import ./plain
-import ./two_states
+import ./helpers/plain
+import ./helpers/two_states
 
 const rounding = 1e-9
 

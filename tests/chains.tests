@@ -2,8 +2,8 @@
 // left with the plain solvers.
 import pomdp { Policy, Solution }
 import random { Rng }
-import ./plain { Problem }
-import ./two_states
+import ./helpers/plain { Problem }
+import ./helpers/two_states
 
 const rounding = 1e-9
 

@@ -1,6 +1,6 @@
 // Damaged bytes are refused as damaged, and never as a different model or with a panic.
 import pomdp { Policy, Updater }
-import ./tiger
+import ./helpers/tiger
 
 // Tries every shorter beginning, and every value of one byte that's added or changed.
 fn for_each_damage(saved: [u8], check: fn([u8])) {

@@ -1,6 +1,6 @@
 // Counts the solver's work from outside, by how far it has moved the bounds.
 import pomdp { Model }
-import ./tiger
+import ./helpers/tiger
 
 // The start earns 0 forever. Two states that it never reaches earn 1 and -1, which is all that
 // keeps the bounds apart. Each sweep or backup multiplies them by the discount, so at 0.5 they

@@ -2,7 +2,7 @@
 // mend the code and don't save them again.
 import codec
 import pomdp { Policy, Updater }
-import ./tiger
+import ./helpers/tiger
 
 // The tiger, after 4 backups, from before a policy kept its unfinished search.
 const policy = """

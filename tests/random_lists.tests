@@ -1,7 +1,7 @@
 // Compares choosing from a list with going down the full report by hand, on random problems.
 import pomdp
 import random { Rng }
-import ./plain { Problem }
+import ./helpers/plain { Problem }
 
 const rounding = 1e-9
 

@@ -1,7 +1,7 @@
 // An event that almost never happens still counts, if enough is at stake.
 import pomdp { Model }
 import random
-import ./plain { Problem }
+import ./helpers/plain { Problem }
 
 const rounding = 1e-9
 

@@ -1,6 +1,6 @@
 // Going on from a policy's bounds, in the tiger problem.
 import pomdp
-import ./tiger
+import ./helpers/tiger
 
 test "a budget of 0 only reports" {
   solved = pomdp.solve(tiger.model(), max_backups: 100)

@@ -1,7 +1,7 @@
 import pomdp { Model, Updater }
 import random { Rng }
-import ./plain
-import ./tiger { Tiger }
+import ./helpers/plain
+import ./helpers/tiger { Tiger }
 
 test "odds that are too small for a float survive a restart" {
   var running = Updater(tiger.model())

@@ -1,5 +1,5 @@
 import pomdp { Model, Policy, Solution }
-import ./tiger { Move, Side, Tiger }
+import ./helpers/tiger { Move, Side, Tiger }
 
 fn solved() -> Solution<Side, Move, Side> { pomdp.solve(tiger.model(), max_backups: 100) }
 

@@ -1,7 +1,7 @@
 // A task that ends in a few steps is quick to solve, however near 1 the discount is.
 import pomdp { Model }
 import random
-import ./tiger { Side }
+import ./helpers/tiger { Side }
 
 test "the tiger, played once, reaches its target at a discount near 1" {
   (discount, best) = each((0.999999, 5.15989), (0.999999999, 5.15992))

@@ -1,8 +1,8 @@
 // Small calls add up to what one large call can do.
 import pomdp { Model, Policy, Solution }
 import random
-import ./plain
-import ./tiger { Move, Side, Tiger }
+import ./helpers/plain
+import ./helpers/tiger { Move, Side, Tiger }
 
 // Goes on while it's out of budget, and gives up once it has made `limit` backups in all.
 fn in_small_calls(

@@ -1,5 +1,5 @@
 import pomdp { Model }
-import ./tiger { Tiger }
+import ./helpers/tiger { Tiger }
 
 test "the tiger policy listens until one side is two hints ahead" {
   solution = pomdp.solve(tiger.model(), max_backups: 100_000)

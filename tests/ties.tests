@@ -1,8 +1,8 @@
 // Actions that are equally good tie, however their sums round, and the first one declared wins.
 import pomdp { Model, Policy }
 import random { Rng }
-import ./plain { Problem }
-import ./tiger { Round, Side }
+import ./helpers/plain { Problem }
+import ./helpers/tiger { Round, Side }
 
 type Duty = wait | listen
 

@@ -1,7 +1,7 @@
 // Odds are accepted if their total, as written in decimals, is within 0.00001 of 1.
 import pomdp { Model, ModelError, OddsError }
 import random
-import ./plain
+import ./helpers/plain
 
 const certain: List<(Int, F64)> = [(0, 1.0)]
 

@@ -1,7 +1,7 @@
 import pomdp { Model, UpdateError, Updater }
 import random
-import ./plain
-import ./tiger { Tiger }
+import ./helpers/plain
+import ./helpers/tiger { Tiger }
 
 test "two hints that agree make one side much likelier" {
   var updater = Updater(tiger.model())

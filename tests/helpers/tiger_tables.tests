@@ -1,7 +1,7 @@
 // The tiger problem by position. The actions are to listen, to open the left door and to open the
 // right one, and state 0 has the tiger on the left.
-import ./dynamics { Dynamics, Effects }
-import ./odds { Chance, Distribution }
+import ../../core/dynamics { Dynamics, Effects }
+import ../../core/odds { Chance, Distribution }
 
 pub fn left_by(probability: F64) -> Distribution {
   [Chance { index: 0, probability }, Chance { index: 1, probability: 1.0 - probability }].filter(
