@@ -1,10 +1,10 @@
 // These look at the bounds as the search left them, before a crossing is hidden by `uncrossed`.
 import random
 import ./core/lookahead
+import ./tests/helpers/checks { tolerance }
 import ./tests/helpers/plain { Problem }
+import ./tests/helpers/sizes { LargeBudget, Sweeps }
 import ./tests/helpers/tiger
-
-const tolerance = 1e-9
 
 // Returns the furthest that an upper bound is below its lower bound at this belief.
 fn crossing(policy: Policy<Int, Int, Int>, odds: [F64]) -> F64 {
@@ -18,10 +18,7 @@ fn crossing(policy: Policy<Int, Int, Int>, odds: [F64]) -> F64 {
   furthest
 }
 
-type Budget = Int where 0 <= it <= 200
-type Sweeps = Int where 1 <= it <= 100
-
-test "the bounds cross only by rounding" (seed: u32, max_backups: Budget, max_sweeps: Sweeps) {
+test "the bounds cross only by rounding" (seed: u32, max_backups: LargeBudget, max_sweeps: Sweeps) {
   var rng = random.new(seed)
   problem = plain.random_problem(edit rng, rng.between(1, 6), 0.95 * rng.float())
   policy = solve(problem.model(), max_backups, 0.0, max_sweeps).policy

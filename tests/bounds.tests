@@ -1,20 +1,21 @@
 // Compares the solver with slow, plain solvers on random problems.
-import pomdp { Policy }
-import random { Rng }
+import pomdp
+import random
+import ./helpers/checks { expect_promise_kept, tolerance }
 import ./helpers/plain
+import ./helpers/sizes { Budget, FewSweeps }
 import ./helpers/two_states
 
-const rounding = 1e-9
-
-type Budget = Int where 0 <= it <= 60
-type Sweeps = Int where 1 <= it <= 20
-
-test "the best value is between the bounds" (seed: u32, max_backups: Budget, max_sweeps: Sweeps) {
+test "the best value is between the bounds" (
+  seed: u32,
+  max_backups: Budget,
+  max_sweeps: FewSweeps,
+) {
   var rng = random.new(seed)
   problem = plain.random_problem(edit rng, rng.between(1, 5), 0.3 * rng.float())
   solution = pomdp.solve(problem.model(), max_backups, target_gap: 0.0, max_sweeps: max_sweeps)
   best = problem.best_value(problem.start, 5)
-  expect solution.lower <= best.high + rounding and solution.upper >= best.low - rounding
+  expect solution.lower <= best.high + tolerance and solution.upper >= best.low - tolerance
   expect solution.backups <= max_backups and solution.gap >= 0.0
 }
 
@@ -25,13 +26,17 @@ test "with two states and a long horizon, the bounds close on the best value" (s
   expect best.high - best.low < 0.05
   for max_backups in [0, 5, 50, 100_000] {
     solution = pomdp.solve(problem.model(), max_backups, max_sweeps: rng.between(1, 100))
-    expect solution.lower <= best.high + rounding and solution.upper >= best.low - rounding
+    expect solution.lower <= best.high + tolerance and solution.upper >= best.low - tolerance
     expect (solution.stop_reason == :reached_target) == (solution.gap <= 0.001)
     expect solution.gap <= 0.001 or solution.backups == max_backups < 100_000
   }
 }
 
-test "each action's value is between its bounds" (seed: u32, max_backups: Budget, sweeps: Sweeps) {
+test "each action's value is between its bounds" (
+  seed: u32,
+  max_backups: Budget,
+  sweeps: FewSweeps,
+) {
   var rng = random.new(seed)
   problem = plain.random_problem(edit rng, rng.between(1, 5), 0.3 * rng.float())
   policy = pomdp.solve(problem.model(), max_backups, target_gap: 0.0, max_sweeps: sweeps).policy
@@ -42,7 +47,7 @@ test "each action's value is between its bounds" (seed: u32, max_backups: Budget
     expect reported.map(bounds => bounds.action) == List.filled_by(problem.rewards.size, i => i)
     for bounds in reported {
       value = problem.action_value(belief, bounds.action, 4)
-      expect bounds.lower <= value.high + rounding and bounds.upper >= value.low - rounding
+      expect bounds.lower <= value.high + tolerance and bounds.upper >= value.low - tolerance
     }
   }
 }
@@ -53,7 +58,7 @@ test "the policy's choice promises the solution's lower bound" (seed: u32, max_b
   solution = pomdp.solve(problem.model(), max_backups, max_sweeps: rng.between(1, 100))
   belief = solution.updater.belief()
   chosen = solution.policy.action_bounds(belief)[solution.policy.action(belief)]
-  expect chosen.lower >= solution.lower - rounding
+  expect chosen.lower >= solution.lower - tolerance
 }
 
 test "following the policy earns the lower bound" (seed: u32, max_backups: Budget) {
@@ -64,41 +69,28 @@ test "following the policy earns the lower bound" (seed: u32, max_backups: Budge
     [solution.policy.action(plain.numbered(belief)) catch e { panic("{e}") }]
   })
 
-  expect earned.high >= solution.lower - rounding and earned.low <= solution.upper + rounding
+  expect earned.high >= solution.lower - tolerance and earned.low <= solution.upper + tolerance
 }
 
-// If this holds at every belief, the policy earns its lower bound over any horizon.
-test "each step keeps the policy's promise" (seed: u32, max_backups: Budget, max_sweeps: Sweeps) {
+test "each step keeps the policy's promise" (
+  seed: u32,
+  max_backups: Budget,
+  max_sweeps: FewSweeps,
+) {
   var rng = random.new(seed)
   problem = plain.random_problem(edit rng, rng.between(2, 6), 0.99 * rng.float())
   policy = pomdp.solve(problem.model(), max_backups, max_sweeps: max_sweeps).policy
-  expect_promise_kept(problem, policy, edit rng)
+  for _ in 0..10 {
+    expect_promise_kept(problem, policy, plain.random_odds(edit rng, problem.start.size))
+  }
 }
 
 test "so it does where the search goes in circles" (seed: u32) {
   var rng = random.new(seed)
   problem = plain.circling_problem(edit rng, rng.between(2, 6), 0.999)
   policy = pomdp.solve(problem.model(), max_backups: 300, max_sweeps: 1).policy
-  expect_promise_kept(problem, policy, edit rng)
-}
-
-fn expect_promise_kept(problem: plain.Problem, policy: Policy<Int, Int, Int>, edit rng: Rng) {
   for _ in 0..10 {
-    belief = plain.random_odds(edit rng, problem.start.size)
-    action = policy.action(plain.numbered(belief))
-    bounds = policy.action_bounds(plain.numbered(belief))
-    expect bounds.all(other => other.lower <= bounds[action].lower)
-    expect bounds[..action].all(earlier => earlier.lower < bounds[action].lower)
-
-    var delivered = 0.0
-    for state, share in belief { delivered += share * problem.rewards[action][state] }
-    for observation in 0..problem.observation_count() {
-      (chance, next) = problem.bayes(belief, action, observation) else continue
-      promises = policy.action_bounds(plain.numbered(next)).map(each => each.lower)
-      delivered += problem.discount * chance * (promises.max() else panic("there's an action"))
-    }
-
-    expect delivered >= bounds[action].lower - rounding
+    expect_promise_kept(problem, policy, plain.random_odds(edit rng, problem.start.size))
   }
 }
 
@@ -136,7 +128,8 @@ test "a forbidden action doesn't disturb the others' values" (seed: u32) {
 
   expected = pomdp.solve(allowed.model(), max_backups: 1_000_000, target_gap: 0.05)
   solution = pomdp.solve(penalized.model(), max_backups: 1_000_000, target_gap: 0.05)
-  expect solution.lower <= expected.upper + rounding and solution.upper >= expected.lower - rounding
+  expect solution.lower <= expected.upper + tolerance
+    and solution.upper >= expected.lower - tolerance
   expect solution.gap <= 0.05 and solution.policy.action(solution.updater.belief()) != 0
 }
 
@@ -146,5 +139,5 @@ test "the best value is between the bounds where the search goes in circles" (se
   problem = plain.circling_problem(edit rng, 2, 0.96)
   best = two_states.best_value(problem)
   solution = pomdp.solve(problem.model(), max_backups: 1000, target_gap: 1e-6, max_sweeps: 1)
-  expect solution.lower <= best.high + rounding and solution.upper >= best.low - rounding
+  expect solution.lower <= best.high + tolerance and solution.upper >= best.low - tolerance
 }

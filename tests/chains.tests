@@ -2,12 +2,10 @@
 // left with the plain solvers.
 import pomdp { Policy, Solution }
 import random { Rng }
+import ./helpers/checks { expect_promise_kept, promise, tolerance }
 import ./helpers/plain { Problem }
+import ./helpers/sizes { Budget }
 import ./helpers/two_states
-
-const rounding = 1e-9
-
-type Budget = Int where 0 <= it <= 40
 
 // One call of `resume`. It may follow a restart, where the model has another starting belief.
 data Call { budget: Budget, restarts: Bool, has_belief: Bool }
@@ -42,8 +40,7 @@ fn Chain.after(self, call: Call, edit rng: Rng) -> Chain {
 // Returns the root, every certain belief, and some that are unlikely to have been explored.
 fn Chain.probes(self, edit rng: Rng) -> List<List<F64>> {
   size = @root.size
-  corners =
-    List.filled_by(size, sure => List.filled_by(size, i => if i == sure { 1.0 } else { 0.0 }))
+  corners = List.filled_by(size, state => plain.sure_of(state, size))
   corners + List.filled_by(5, _ => plain.random_odds(edit rng, size)) + [@root]
 }
 
@@ -56,8 +53,8 @@ test "going on never loosens a bound or exceeds its budget" (seed: u32, calls: C
     for belief in chain.probes(edit rng) + [next.root] {
       before = chain.solution.policy.action_bounds(plain.numbered(belief))
       for action, after in next.solution.policy.action_bounds(plain.numbered(belief)) {
-        expect after.lower >= before[action].lower - rounding
-        expect after.upper <= before[action].upper + rounding
+        expect after.lower >= before[action].lower - tolerance
+        expect after.upper <= before[action].upper + tolerance
       }
     }
 
@@ -79,44 +76,29 @@ test "the best value stays between the bounds, and the policy earns the lower" (
   }
 
   best = problem.best_value(root, 5)
-  expect solution.lower <= best.high + rounding and solution.upper >= best.low - rounding
+  expect solution.lower <= best.high + tolerance and solution.upper >= best.low - tolerance
 
   earned = problem.earnings(root, 7, belief => {
     [solution.policy.action(plain.numbered(belief)) catch e { panic("{e}") }]
   })
 
-  expect earned.high >= solution.lower - rounding
+  expect earned.high >= solution.lower - tolerance
 
   elsewhere = plain.random_odds(edit rng, root.size)
   for bounds in solution.policy.action_bounds(plain.numbered(elsewhere)) {
     value = problem.action_value(elsewhere, bounds.action, 4)
-    expect bounds.lower <= value.high + rounding and bounds.upper >= value.low - rounding
+    expect bounds.lower <= value.high + tolerance and bounds.upper >= value.low - tolerance
   }
 }
 
-// If this holds at every belief, the policy earns its lower bound over any horizon.
 test "each step still keeps the policy's promise" (seed: u32, calls: Calls) {
   var rng = random.new(seed)
   var chain = Chain(edit rng, max_discount: 0.99)
   for call in calls { chain = chain.after(call, edit rng) }
 
   policy = chain.solution.policy
-  expect promise(policy, chain.root) >= chain.solution.lower - rounding
-  for belief in chain.probes(edit rng) {
-    action = policy.action(plain.numbered(belief))
-    var delivered = 0.0
-    for state, share in belief { delivered += share * chain.problem.rewards[action][state] }
-    for observation in 0..chain.problem.observation_count() {
-      (chance, next) = chain.problem.bayes(belief, action, observation) else continue
-      delivered += chain.problem.discount * chance * promise(policy, next)
-    }
-
-    expect delivered >= promise(policy, belief) - rounding
-  }
-}
-
-fn promise(policy: Policy<Int, Int, Int>, belief: [F64]) -> F64 {
-  policy.action_bounds(plain.numbered(belief))[policy.action(plain.numbered(belief))].lower
+  expect promise(policy, chain.root) >= chain.solution.lower - tolerance
+  for belief in chain.probes(edit rng) { expect_promise_kept(chain.problem, policy, belief) }
 }
 
 test "saving and loading between calls changes nothing" (seed: u32, budgets: [Budget; 3]) {
@@ -146,7 +128,7 @@ test "with two states and a long horizon, going on closes the gap at any belief"
   root = plain.random_odds(edit rng, 2)
   solution = pomdp.resume(policy, 100_000, belief: plain.numbered(root))
   best = two_states.best_value(Problem { ..problem, start: root })
-  expect solution.lower <= best.high + rounding and solution.upper >= best.low - rounding
+  expect solution.lower <= best.high + tolerance and solution.upper >= best.low - tolerance
   expect solution.stop_reason == :reached_target and solution.gap <= 0.001
 }
 

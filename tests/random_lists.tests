@@ -1,11 +1,9 @@
 // Compares choosing from a list with going down the full report by hand, on random problems.
 import pomdp
 import random { Rng }
+import ./helpers/checks { tolerance }
 import ./helpers/plain { Problem }
-
-const rounding = 1e-9
-
-type Budget = Int where 0 <= it <= 60
+import ./helpers/sizes { Budget }
 
 // Each action is like one of the problem's own, and a third of them are exact copies, which tie.
 fn with_more_actions(problem: Problem, edit rng: Rng) -> Problem {
@@ -38,8 +36,8 @@ test "a list picks from the full report" (seed: u32, budget: Budget) {
     reported = policy.action_bounds_among(belief, listed)
     expect reported.map(bounds => bounds.action) == by_hand.map(bounds => bounds.action)
     for i, bounds in reported {
-      expect (bounds.lower - by_hand[i].lower).abs() <= rounding
-      expect (bounds.upper - by_hand[i].upper).abs() <= rounding
+      expect (bounds.lower - by_hand[i].lower).abs() <= tolerance
+      expect (bounds.upper - by_hand[i].upper).abs() <= tolerance
     }
 
     best = reported.first_where(bounds => reported.all(other => other.lower <= bounds.lower))
@@ -58,7 +56,7 @@ test "a listed action's value is between its bounds, with every action available
   listed = random_list(edit rng, problem.rewards.size)
   for bounds in policy.action_bounds_among(plain.numbered(belief), listed) {
     value = problem.action_value(belief, bounds.action, 4)
-    expect bounds.lower <= value.high + rounding and bounds.upper >= value.low - rounding
+    expect bounds.lower <= value.high + tolerance and bounds.upper >= value.low - tolerance
   }
 }
 

@@ -1,9 +1,9 @@
 // An event that almost never happens still counts, if enough is at stake.
 import pomdp { Model }
 import random
+import ./helpers/checks { tolerance }
 import ./helpers/plain { Problem }
-
-const rounding = 1e-9
+import ./helpers/sizes { Budget }
 
 type Machine = sound | failed
 type Pace = fast | careful
@@ -27,7 +27,7 @@ fn risky(odds: F64, start: [(Machine, F64)]) -> Model<Machine, Pace, Bool> {
 test "a rare and costly failure is worth avoiding" {
   model = risky(odds: each(1e-10, 1e-20, 1e-290), start: [(:sound, 1.0)])
   solution = pomdp.solve(model, max_backups: each(0, 50), target_gap: 0.0)
-  expect solution.lower.is_near(2.0, rounding) and solution.upper.is_near(2.0, rounding)
+  expect solution.lower.is_near(2.0, tolerance) and solution.upper.is_near(2.0, tolerance)
   expect solution.policy.action([(:sound, 1.0)]) == :careful
 
   fast = solution.policy.action_bounds([(:sound, 1.0)])[0]
@@ -116,8 +116,6 @@ fn RareEvent.averaged_into(self, problem: Problem) -> Problem {
   averaged
 }
 
-type Budget = Int where 0 <= it <= 60
-
 test "the bounds count a rare event as its average" (seed: u32, budget: Budget, has_alarm: Bool) {
   var rng = random.new(seed)
   problem = plain.random_problem(edit rng, rng.between(1, 4), 0.3 * rng.float())
@@ -135,10 +133,10 @@ test "the bounds count a rare event as its average" (seed: u32, budget: Budget, 
   solution = pomdp.solve(event.added_to(problem).model(), budget, 0.0, max_sweeps)
   averaged = event.averaged_into(problem)
   best = averaged.best_value(problem.start, 5)
-  expect solution.lower <= best.high + rounding and solution.upper >= best.low - rounding
+  expect solution.lower <= best.high + tolerance and solution.upper >= best.low - tolerance
   for bounds in solution.policy.action_bounds(solution.updater.belief()) {
     value = averaged.action_value(problem.start, bounds.action, 4)
-    expect bounds.lower <= value.high + rounding and bounds.upper >= value.low - rounding
+    expect bounds.lower <= value.high + tolerance and bounds.upper >= value.low - tolerance
   }
 }
 

@@ -2,6 +2,7 @@
 import pomdp { Model, Policy, Solution }
 import random
 import ./helpers/plain
+import ./helpers/sizes { SmallBudget }
 import ./helpers/tiger { Move, Side, Tiger }
 
 // Goes on while it's out of budget, and gives up once it has made `limit` backups in all.
@@ -39,11 +40,12 @@ test "so it does at a discount of 0.99" {
   expect solution.lower <= 106.0965 and solution.upper >= 106.0955
 }
 
-type Budget = Int where 1 <= it <= 8
-
 // Each call has its own budget, up to `most`. It may follow a restart, and a report on another
 // belief, and it may take its belief from the last solution, which can move that by a rounding.
-test "small calls at any belief reach the gap that one large call does" (seed: u32, most: Budget) {
+test "small calls at any belief reach the gap that one large call does" (
+  seed: u32,
+  most: SmallBudget,
+) {
   var rng = random.new(seed)
   problem = plain.random_problem(edit rng, rng.between(1, 4), 0.99 * rng.float())
   model = problem.model()
@@ -67,7 +69,7 @@ test "small calls at any belief reach the gap that one large call does" (seed: u
 }
 
 // At the higher discounts, a whole trial would take thousands of backups, or millions.
-test "small calls leave just what one large call does" (seed: u32, most: Budget) {
+test "small calls leave just what one large call does" (seed: u32, most: SmallBudget) {
   var rng = random.new(seed)
   discount = [0.5, 0.95, 0.9999, 0.999999999][rng.below(4)]
   problem = plain.circling_problem(edit rng, rng.between(1, 4), discount)
@@ -89,7 +91,7 @@ test "small calls leave just what one large call does" (seed: u32, most: Budget)
 }
 
 // The earlier calls have wider targets, which mustn't be mistaken for the limit of floats.
-test "small calls with a target of 0 end, and only at a rounding error" (budget: Budget) {
+test "small calls with a target of 0 end, and only at a rounding error" (budget: SmallBudget) {
   var solution = pomdp.solve(Tiger { discount: each(0.3, 0.6) }.model(), max_backups: 0)
   for target in [3.0, 1.0, 0.1, 1e-3, 1e-6, 0.0] {
     for _ in 0..10_000 {

@@ -1,7 +1,8 @@
 // Actions that are equally good tie, however their sums round, and the first one declared wins.
 import pomdp { Model, Policy }
 import random { Rng }
-import ./helpers/plain { Problem }
+import ./helpers/plain { Problem, sure_of }
+import ./helpers/sizes { Budget }
 import ./helpers/tiger { Round, Side }
 
 type Duty = wait | listen
@@ -42,8 +43,6 @@ fn with_twins(problem: Problem, edit rng: Rng) -> Problem {
     rewards: problem.rewards + problem.rewards,
   }
 }
-
-type Budget = Int where 0 <= it <= 60
 
 test "an action never loses to an equally good one that's declared later" (
   seed: u32,
@@ -201,10 +200,6 @@ fn two_bets(start: [F64], now: [List<F64>], later: [List<F64>], is_seen: Bool) -
     rewards: now.map(amounts => amounts + second_parts + [0.0]),
     discount,
   }
-}
-
-fn sure_of(outcome: Int, count: Size) -> List<F64> {
-  List.filled_by(count, other => if other == outcome { 1.0 } else { 0.0 })
 }
 
 test "bets of equal worth tie however their gains and losses cancel, and a lead wins" (

@@ -12,6 +12,10 @@ pub data Problem {
   discount: F64,
 }
 
+pub fn sure_of(outcome: Int, count: Size) -> List<F64> {
+  List.filled_by(count, other => if other == outcome { 1.0 } else { 0.0 })
+}
+
 // About a third of the outcomes are impossible.
 pub fn random_odds(edit rng: Rng, size: Size) -> List<F64> {
   var weights = List.filled_by(size, _ => if rng.below(3) == 0 { 0.0 } else { rng.float() })
@@ -38,8 +42,7 @@ pub fn circling_problem(edit rng: Rng, states: Size, discount: F64) -> Problem {
   for action in 0..problem.rewards.size {
     for state in 0..states {
       next = if rng.below(2) == 0 { state } else { rng.below(states) }
-      sure = List.filled_by(states, to => if to == next { 1.0 } else { 0.0 })
-      if rng.below(4) > 0 { problem.transitions[action][state] = sure }
+      if rng.below(4) > 0 { problem.transitions[action][state] = sure_of(next, states) }
       if rng.below(2) == 0 { problem.hints[action][state] = problem.hints[action][0] }
       if rng.below(2) == 0 { problem.rewards[action][state] = 0.0 }
     }
