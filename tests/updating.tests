@@ -65,18 +65,28 @@ test "thousands of hints are undone by as many for the other side" {
   expect updater.probability(:right).is_near(0.5, 1e-9)
 }
 
-test "an observation that's less likely than the smallest float is still possible" {
-  model = Model<Bool, Char, Char>.new(
+// A machine that may be cracked, and cracks at each step with odds of `wear`. It sounds quiet ('.')
+// or noisy ('~'), or it leaks ('!').
+fn machine(
+  start: [(Bool, F64)],
+  if_cracked: [(Char, F64)],
+  if_sound: [(Char, F64)] = [('.', 1.0)],
+  wear: F64 = 0.0,
+) -> Model<Bool, Char, Char> {
+  Model<Bool, Char, Char>.new(
     states: [false, true],
     actions: ['a'],
-    observations: ['.', '!'],
-    start: [(false, 1.0), (true, 1e-300)],
-    transition: (is_cracked, _) => [(is_cracked, 1.0)],
-    observation: (is_cracked, _) => [('.', 1.0), ('!', if is_cracked { 1e-300 } else { 0.0 })],
+    observations: ['.', '~', '!'],
+    start: start,
+    transition: (is_cracked, _) => [(is_cracked, 1.0), (true, wear)],
+    observation: (is_cracked, _) => if is_cracked { copy if_cracked } else { copy if_sound },
     reward: (_, _) => 0.0,
     discount: 0.5,
   )
+}
 
+test "an observation that's less likely than the smallest float is still possible" {
+  model = machine([(false, 1.0), (true, 1e-300)], if_cracked: [('.', 1.0), ('!', 1e-300)])
   var updater = Updater(model)
   updater.update('a', '!')
   expect updater.belief() == [(true, 1.0)]
@@ -86,20 +96,7 @@ test "the smallest odds keep an observation possible, wherever they're given" {
   tiny = each(5e-324, 1e-310, 1e-305)
   (at_start, in_transition, in_hint) = each((tiny, 0.0, 1.0), (0.0, tiny, 1.0), (tiny, tiny, tiny))
   start: List<(Bool, F64)> = [(false, 1.000009), (true, at_start)]
-  model = Model<Bool, Char, Char>.new(
-    states: [false, true],
-    actions: ['a'],
-    observations: ['.', '!'],
-    start: start,
-    transition: (is_cracked, _) => [(is_cracked, 1.0), (true, in_transition)],
-    observation: (is_cracked, _) => {
-      alarm = if is_cracked { in_hint } else { 0.0 }
-      [('.', 1.0 - alarm), ('!', alarm)]
-    },
-    reward: (_, _) => 0.0,
-    discount: 0.5,
-  )
-
+  model = machine(start, if_cracked: [('.', 1.0 - in_hint), ('!', in_hint)], wear: in_transition)
   var updater = Updater(model)
   if each(false, true) { updater.set_belief(start) }
   updater.update('a', '!')
@@ -136,27 +133,18 @@ test "the updater agrees with Bayes' rule on full tables" (seed: u32) {
 }
 
 // A sound machine is quiet twice as often as a cracked one, and only a cracked one can leak.
-test "after a long quiet spell and a restart, a leak is still possible" {
-  model = Model<Bool, Char, Char>.new(
-    states: [false, true],
-    actions: ['a'],
-    observations: ['.', '~', '!'],
+test "after a long quiet spell, a leak is still possible in a belief that's set from a list" {
+  model = machine(
     start: [(false, 0.5), (true, 0.5)],
-    transition: (is_cracked, _) => [(is_cracked, 1.0)],
-    observation: (is_cracked, _) => if is_cracked {
-      [('.', 0.4), ('~', 0.5), ('!', 0.1)]
-    } else {
-      [('.', 0.8), ('~', 0.2)]
-    },
-    reward: (_, _) => 0.0,
-    discount: 0.5,
+    if_cracked: [('.', 0.4), ('~', 0.5), ('!', 0.1)],
+    if_sound: [('.', 0.8), ('~', 0.2)],
   )
 
   var running = Updater(model)
   for _ in 0..1100 { running.update('a', '.') }
 
-  var restarted = Updater(model)
-  restarted.set_belief(running.belief())
-  expect restarted.update('a', '!') succeeds
-  expect restarted.belief() == [(true, 1.0)]
+  var other = Updater(model)
+  other.set_belief(running.belief())
+  expect other.update('a', '!') succeeds
+  expect other.belief() == [(true, 1.0)]
 }
