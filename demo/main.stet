@@ -26,8 +26,8 @@ table reward(machine: Machine, job: Job) -> F64 {
   _     | :repair  => -40.0
 }
 
-fn main() {
-  model = Model.new(
+fn upkeep(discount: F64) -> Model<Machine, Job, Hint> {
+  Model.new(
     states: Machine.all,
     actions: Job.all,
     observations: Hint.all,
@@ -35,10 +35,12 @@ fn main() {
     transition: transition,
     observation: observation,
     reward: reward,
-    discount: 0.95,
+    discount: discount,
   )
+}
 
-  solution = pomdp.solve(model, max_backups: 10_000, target_gap: 0.01)
+fn main() {
+  solution = pomdp.solve(upkeep(discount: 0.95), max_backups: 10_000, target_gap: 0.01)
   Console.print("The plan earns at least {solution.lower.to_fixed(2)}.")
   Console.print("After {solution.backups} backups, the gap is {solution.gap.to_fixed(4)}.")
 

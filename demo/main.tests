@@ -18,19 +18,6 @@ test "the plan runs, inspects when in doubt, and repairs when sure" {
     """
 }
 
-fn upkeep(discount: F64) -> Model<Machine, Job, Hint> {
-  Model.new(
-    states: Machine.all,
-    actions: Job.all,
-    observations: Hint.all,
-    start: [(Machine.good, 1.0)],
-    transition: transition,
-    observation: observation,
-    reward: reward,
-    discount: discount,
-  )
-}
-
 test "a worn machine that can't be repaired is inspected" {
   policy = pomdp.solve(upkeep(discount: 0.95), max_backups: 10_000, target_gap: 0.01).policy
   worn = [(Machine.worn, 1.0)]
