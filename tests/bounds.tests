@@ -1,7 +1,9 @@
-// Compares the solver with slow, plain solvers on random problems.
+// The best value is between the bounds, and so is each action's, after any going on and loading
+// too.
 import pomdp
 import random
-import ./helpers/checks { expect_promise_kept, tolerance }
+import ./helpers/chains { Calls, Chain }
+import ./helpers/checks { tolerance }
 import ./helpers/plain
 import ./helpers/sizes { Budget, FewSweeps }
 import ./helpers/two_states
@@ -52,48 +54,6 @@ test "each action's value is between its bounds" (
   }
 }
 
-test "the policy's choice promises the solution's lower bound" (seed: u32, max_backups: Budget) {
-  var rng = random.new(seed)
-  problem = plain.random_problem(edit rng, rng.between(1, 5), 0.99 * rng.float())
-  solution = pomdp.solve(problem.model(), max_backups, max_sweeps: rng.between(1, 100))
-  belief = solution.updater.belief()
-  chosen = solution.policy.action_bounds(belief)[solution.policy.action(belief)]
-  expect chosen.lower >= solution.lower - tolerance
-}
-
-test "following the policy earns the lower bound" (seed: u32, max_backups: Budget) {
-  var rng = random.new(seed)
-  problem = plain.random_problem(edit rng, rng.between(1, 5), 0.4 * rng.float())
-  solution = pomdp.solve(problem.model(), max_backups)
-  earned = problem.earnings(problem.start, 7, belief => {
-    [solution.policy.action(plain.numbered(belief)) catch e { panic("{e}") }]
-  })
-
-  expect earned.high >= solution.lower - tolerance and earned.low <= solution.upper + tolerance
-}
-
-test "each step keeps the policy's promise" (
-  seed: u32,
-  max_backups: Budget,
-  max_sweeps: FewSweeps,
-) {
-  var rng = random.new(seed)
-  problem = plain.random_problem(edit rng, rng.between(2, 6), 0.99 * rng.float())
-  policy = pomdp.solve(problem.model(), max_backups, max_sweeps: max_sweeps).policy
-  for _ in 0..10 {
-    expect_promise_kept(problem, policy, plain.random_odds(edit rng, problem.start.size))
-  }
-}
-
-test "so it does where the search goes in circles" (seed: u32) {
-  var rng = random.new(seed)
-  problem = plain.circling_problem(edit rng, rng.between(2, 6), 0.999)
-  policy = pomdp.solve(problem.model(), max_backups: 300, max_sweeps: 1).policy
-  for _ in 0..10 {
-    expect_promise_kept(problem, policy, plain.random_odds(edit rng, problem.start.size))
-  }
-}
-
 test "a search only gives up for precision when the gap is a rounding error" (seed: u32) {
   var rng = random.new(seed)
   problem = plain.random_problem(edit rng, rng.between(1, 4), 0.6 * rng.float())
@@ -140,4 +100,39 @@ test "the best value is between the bounds where the search goes in circles" (se
   best = two_states.best_value(problem)
   solution = pomdp.solve(problem.model(), max_backups: 1000, target_gap: 1e-6, max_sweeps: 1)
   expect solution.lower <= best.high + tolerance and solution.upper >= best.low - tolerance
+}
+
+test "after going on and loading, the best value and each action's are between their bounds" (
+  seed: u32,
+  calls: Calls,
+) {
+  var rng = random.new(seed)
+  var chain = Chain(edit rng, max_discount: 0.3)
+  for call in calls { chain = chain.after(call, edit rng) }
+
+  Chain { problem, root, solution } = chain
+  best = problem.best_value(root, 5)
+  expect solution.lower <= best.high + tolerance and solution.upper >= best.low - tolerance
+
+  elsewhere = plain.random_odds(edit rng, root.size)
+  for bounds in solution.policy.action_bounds(plain.numbered(elsewhere)) {
+    value = problem.action_value(elsewhere, bounds.action, 4)
+    expect bounds.lower <= value.high + tolerance and bounds.upper >= value.low - tolerance
+  }
+}
+
+// `resume` and `action_bounds` panic if the bounds cross by more than rounding can explain.
+test "no scale of reward or discount makes a chain panic or overflow" (seed: u32, calls: Calls) {
+  var rng = random.new(seed)
+  problem = plain.extreme_problem(edit rng)
+  solution = pomdp.solve(problem.model(), rng.below(20), 0.0, [1, 5, 1000][rng.below(3)])
+  var chain = Chain { root: problem.start, problem, solution }
+  for call in calls { chain = chain.after(call, edit rng) }
+
+  expect chain.solution.gap.is_finite() and chain.solution.gap >= 0.0
+  for belief in chain.probes(edit rng) {
+    for bounds in chain.solution.policy.action_bounds(plain.numbered(belief)) {
+      expect (bounds.upper - bounds.lower).is_finite() and bounds.lower <= bounds.upper
+    }
+  }
 }

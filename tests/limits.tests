@@ -1,6 +1,6 @@
 // Counts the solver's work from outside, by how far it has moved the bounds.
 import pomdp { Model }
-import ./helpers/tiger
+import ./helpers/tiger { Tiger }
 
 // The start earns 0 forever. Two states that it never reaches earn 1 and -1, which is all that
 // keeps the bounds apart. Each sweep or backup multiplies them by the discount, so at 0.5 they
@@ -50,4 +50,12 @@ test "with a target of 0, the tiger stops where floats can't close the gap" {
   solution = pomdp.solve(tiger.from_readme.model(), max_backups: 1_000_000, target_gap: 0.0)
   expect solution.stop_reason == :out_of_precision and solution.backups == 1586
   for bound in [solution.lower, solution.upper] { expect bound.is_near(19.37137, 0.000005) }
+}
+
+test "a trial that's far deeper than any budget doesn't hold up a call" {
+  var solution = pomdp.solve(Tiger { discount: 1.0 - 1e-16 }.model(), max_backups: 1)
+  for _ in 0..100 {
+    solution = pomdp.resume(solution.policy, max_backups: 1)
+    expect solution.backups == 1
+  }
 }

@@ -1,4 +1,9 @@
+// A saved policy comes back exactly as it was, and only with the same model.
 import pomdp { Model, Policy, Solution }
+import random
+import ./helpers/chains { Chain }
+import ./helpers/plain
+import ./helpers/sizes { Budget }
 import ./helpers/tiger { Move, Side, Tiger }
 
 fn solved() -> Solution<Side, Move, Side> { pomdp.solve(tiger.model(), max_backups: 100) }
@@ -160,4 +165,24 @@ test "a policy loads with items of another type that print the same" {
   policy = Policy.load(saved, in_words)
   expect policy.action(even) == "listen"
   expect policy.action([("left", 0.97), ("right", 0.03)]) == "open_right"
+}
+
+test "saving and loading between calls changes nothing" (seed: u32, budgets: [Budget; 3]) {
+  var rng = random.new(seed)
+  var chain = Chain(edit rng, max_discount: 0.99)
+  var unsaved = chain.solution, saved = chain.solution
+  for budget in budgets {
+    loaded = Policy.load(saved.policy.save(), chain.problem.model())
+    for belief in chain.probes(edit rng).map(odds => plain.numbered(odds)) {
+      expect loaded.action(belief) == unsaved.policy.action(belief)
+      expect loaded.action_bounds(belief) == unsaved.policy.action_bounds(belief)
+    }
+
+    root = plain.numbered(plain.random_odds(edit rng, chain.root.size))
+    saved = pomdp.resume(loaded, budget, 0.0, root)
+    unsaved = pomdp.resume(unsaved.policy, budget, 0.0, root)
+    expect (saved.lower, saved.upper) == (unsaved.lower, unsaved.upper)
+    expect (saved.backups, saved.stop_reason) == (unsaved.backups, unsaved.stop_reason)
+    expect saved.policy.save() == unsaved.policy.save()
+  }
 }

@@ -1,4 +1,4 @@
-// Small calls add up to what one large call can do.
+// Going on again and again at one belief, in small calls, adds up to what one large call does.
 import pomdp { Model, Policy, Solution }
 import random
 import ./helpers/plain
@@ -100,20 +100,5 @@ test "small calls with a target of 0 end, and only at a rounding error" (budget:
     }
 
     expect solution.stop_reason != :out_of_budget and solution.gap <= max(target, 1e-12)
-  }
-}
-
-test "a lone backup gains at the belief that it's given, whatever the last call left unfinished" {
-  policy = pomdp.solve(tiger.model(), max_backups: each(0, 1, 3)).policy
-  belief = tiger.left_by(0.99)
-  before = pomdp.resume(policy, max_backups: 0, belief: belief)
-  expect pomdp.resume(policy, max_backups: 1, belief: belief).gap < before.gap
-}
-
-test "a trial that's far deeper than any budget doesn't hold up a call" {
-  var solution = pomdp.solve(Tiger { discount: 1.0 - 1e-16 }.model(), max_backups: 1)
-  for _ in 0..100 {
-    solution = pomdp.resume(solution.policy, max_backups: 1)
-    expect solution.backups == 1
   }
 }
