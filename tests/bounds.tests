@@ -4,8 +4,10 @@ import pomdp
 import random
 import ./helpers/chains { Calls, Chain }
 import ./helpers/checks { tolerance }
+import ./helpers/guessing
 import ./helpers/plain
 import ./helpers/sizes { Budget, FewSweeps }
+import ./helpers/tiger
 import ./helpers/two_states
 
 test "the best value is between the bounds" (
@@ -52,13 +54,6 @@ test "each action's value is between its bounds" (
       expect bounds.lower <= value.high + tolerance and bounds.upper >= value.low - tolerance
     }
   }
-}
-
-test "a search only gives up for precision when the gap is a rounding error" (seed: u32) {
-  var rng = random.new(seed)
-  problem = plain.random_problem(edit rng, rng.between(1, 4), 0.6 * rng.float())
-  solution = pomdp.solve(problem.model(), max_backups: 500, target_gap: 0.0)
-  expect solution.stop_reason == :out_of_budget or solution.gap < 1e-12
 }
 
 // `solve` and `action_bounds` panic if the bounds cross by more than `max_rounding` allows.
@@ -135,4 +130,21 @@ test "no scale of reward or discount makes a chain panic or overflow" (seed: u32
       expect (bounds.upper - bounds.lower).is_finite() and bounds.lower <= bounds.upper
     }
   }
+}
+
+// Listening is best at even odds, so it's worth the published value. A door earns -45 on average,
+// and then the problem starts again.
+test "the bounds of the tiger problem's actions close on their known values" {
+  max_backups = each(0, 10, 100, 300, 100_000)
+  for bounds in pomdp.solve(tiger.model(), max_backups).policy.action_bounds(tiger.even) {
+    value = if bounds.action == :listen { 19.3714 } else { -45.0 + 0.95 * 19.3714 }
+    expect bounds.lower <= value + 0.00005 and bounds.upper >= value - 0.00005
+    expect max_backups < 100_000 or bounds.upper - bounds.lower <= 0.001
+  }
+}
+
+test "the largest rewards that are accepted don't overflow" {
+  prize = each(-4.9e299, 4.9e299)
+  solution = pomdp.solve(guessing.model([0, 1, 2], prize, discount: 0.5), max_backups: 50)
+  for bound in [solution.lower, solution.upper] { expect (bound / prize).is_near(2.0 / 3.0, 1e-12) }
 }

@@ -1,3 +1,4 @@
+// A saved belief comes back exactly as it was, and only with the same states.
 import pomdp { Model, Updater }
 import random { Rng }
 import ./helpers/plain

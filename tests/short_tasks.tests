@@ -131,9 +131,3 @@ test "any short game is solved on one budget, with any count of nines" (seed: u3
   best = game.best_total()
   expect solution.lower <= best + 0.001 and solution.upper >= best - 0.001
 }
-
-test "a target of 0 doesn't use up an endless budget, even at a discount near 1" {
-  model = tiger.played_once(0.999999999, accuracy: each(0.7, 0.8, 0.85, 0.9))
-  solution = pomdp.solve(model, max_backups: 1 << 50, target_gap: 0.0)
-  expect solution.backups < 10_000 and solution.gap < 1e-11
-}

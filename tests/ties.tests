@@ -1,6 +1,8 @@
 // Actions that are equally good tie, however their sums round, and the first one declared wins.
 import pomdp { Model, Policy }
 import random { Rng }
+import ./helpers/checks
+import ./helpers/guessing
 import ./helpers/plain { Problem, sure_of }
 import ./helpers/sizes { Budget }
 import ./helpers/tiger { Round, Side }
@@ -229,4 +231,54 @@ test "bets of equal worth tie however their gains and losses cancel, and a lead 
   for edit amount in now[1] { amount += scale * 1e-9 }
   uneven = two_bets(start, now, later, is_seen)
   expect pomdp.solve(uneven.model(), rng.below(10), target_gap: 0.0).policy.action(belief) == 1
+}
+
+test "actions that differ only in which state has which reward tie, and the first is chosen" {
+  doors = each([0, 1, 2], [1, 2, 0], [2, 0, 1], [2, 1, 0])
+  model = guessing.model(doors, prize: each(0.2, 0.7, 1.0, 10.0), discount: each(0.0, 0.9))
+  solution = pomdp.solve(model, max_backups: each(0, 20))
+  expect solution.policy.action(solution.updater.belief()) == doors[0]
+}
+
+test "a tie for the lead goes to the first of the leaders" {
+  policy = pomdp.solve(guessing.model([0, 2, 1], prize: 1.0, discount: 0.9), max_backups: 20).policy
+  expect policy.action([(0, 0.2), (1, 0.4), (2, 0.4)]) == 2
+  expect policy.action([(0, 0.2), (1, 0.4 + 1e-12), (2, 0.4)]) == 1
+}
+
+type Search = check(Int) | guess(Int)
+
+// A prize is in one of four boxes. A check is right 85% of the time, and a guess hides it afresh.
+fn four_boxes() -> Model<Int, Search, Bool> {
+  boxes = [0, 1, 2, 3]
+  quarters = boxes.map(box => (box, 0.25))
+  Model.new(
+    states: boxes,
+    actions: boxes.map(box => Search.check(box)) + boxes.map(box => Search.guess(box)),
+    observations: [true, false],
+    start: quarters,
+    transition: (prize, search) => if search is :check(_) { [(prize, 1.0)] } else { quarters },
+    observation: (prize, search) => match search {
+      :check(box) => [(box == prize, 0.85), (box != prize, 0.15)]
+      :guess(_) => [(false, 1.0)]
+    },
+    reward: (prize, search) => match search {
+      :check(_) => -0.5
+      :guess(box) => if box == prize { 10.0 } else { -20.0 }
+    },
+    discount: 0.9,
+  )
+}
+
+test "actions that mirror each other tie, though their sums round differently" {
+  solution = pomdp.solve(four_boxes(), max_backups: 0)
+  belief = solution.updater.belief()
+  checks = solution.policy.action_bounds(belief)[..4].map(bounds => bounds.lower)
+  expect checks.all(lower => lower == checks[0])
+  expect solution.policy.action(belief) == :check(0)
+}
+
+test "a tie goes to the first action declared, and not the first listed" {
+  policy = pomdp.solve(tiger.model(), max_backups: 10_000).policy
+  expect policy.action_among(tiger.even, [:open_right, :open_left]) == :open_left
 }

@@ -1,3 +1,4 @@
+// The updater follows Bayes' rule, reports what's impossible, and never loses an unlikely state.
 import pomdp { Model, UpdateError, Updater }
 import random
 import ./helpers/plain

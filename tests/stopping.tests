@@ -1,7 +1,11 @@
-// Counts the solver's work from outside, by how far it has moved the bounds.
+// A call keeps to its limits on backups and sweeps, and says why it stopped.
 import pomdp { Model }
+import random
+import ./helpers/plain
 import ./helpers/tiger { Tiger }
 
+// This shows the solver's work from outside, by how far that has moved the bounds.
+//
 // The start earns 0 forever. Two states that it never reaches earn 1 and -1, which is all that
 // keeps the bounds apart. Each sweep or backup multiplies them by the discount, so at 0.5 they
 // begin at 2 and -2, and are halved each time.
@@ -58,4 +62,23 @@ test "a trial that's far deeper than any budget doesn't hold up a call" {
     solution = pomdp.resume(solution.policy, max_backups: 1)
     expect solution.backups == 1
   }
+}
+
+test "a discount that's nearly 1 still stops at the budget" {
+  solution = pomdp.solve(Tiger { discount: 1.0 - each(1e-9, 1e-16) }.model(), max_backups: 50)
+  expect solution.backups == 50 and solution.stop_reason == :out_of_budget
+  expect solution.gap.is_finite() and solution.lower < 0.0 < solution.upper
+}
+
+test "a search only gives up for precision when the gap is a rounding error" (seed: u32) {
+  var rng = random.new(seed)
+  problem = plain.random_problem(edit rng, rng.between(1, 4), 0.6 * rng.float())
+  solution = pomdp.solve(problem.model(), max_backups: 500, target_gap: 0.0)
+  expect solution.stop_reason == :out_of_budget or solution.gap < 1e-12
+}
+
+test "a target of 0 doesn't use up an endless budget, even at a discount near 1" {
+  model = tiger.played_once(0.999999999, accuracy: each(0.7, 0.8, 0.85, 0.9))
+  solution = pomdp.solve(model, max_backups: 1 << 50, target_gap: 0.0)
+  expect solution.backups < 10_000 and solution.gap < 1e-11
 }
