@@ -28,7 +28,7 @@ test "the bounds cross only by rounding" (seed: u32, max_backups: LargeBudget, m
   }
 }
 
-test "nor do they cross further where the search goes in circles" (seed: u32) {
+test "the bounds cross only by rounding where the search goes in circles" (seed: u32) {
   var rng = random.new(seed)
   problem = plain.circling_problem(edit rng, rng.between(1, 6), 0.999)
   policy = solve(problem.model(), 500, 0.0, max_sweeps: [1, 1000][rng.below(2)]).policy
@@ -69,7 +69,7 @@ test "a huge reward elsewhere doesn't round a bound past the best value" (seed: 
 
 // The first reported a gap of 0 at 1.941, where 1.951 can be earned. The others' bounds crossed, by
 // 0.09 and by 1e14.
-test "problems whose upper bound was once lost to rounding" {
+test "the upper bound isn't lost to rounding in three problems where it once was" {
   (seed, discount, reward) = each((269, 0.1, 1e30), (13, 0.6, 1e15), (5, 0.6, 1e30))
   var rng = random.new(seed)
   expect_undisturbed(plain.random_problem(edit rng, 2, discount), reward)

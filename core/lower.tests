@@ -6,7 +6,7 @@ fn LowerBound.back_up(edit self, dynamics: Dynamics, belief: Distribution) -> Bo
   @improve(dynamics, belief, lookahead.prospects(dynamics, belief))
 }
 
-test "at first, the best that's known is to listen forever" {
+test "the tiger's first lower bound is that of listening forever" {
   expect LowerBound(tiger(), effort).at(left_by(each(0.0, 0.5, 1.0))).is_near(-20.0, 1e-9)
 }
 
@@ -28,7 +28,7 @@ test "with perfect hearing, backups reach the value of listening and opening in 
   expect lower.at(left_by(0.5)).is_near((-1.0 + 0.5 * 10.0) / (1.0 - 0.25), 1e-12)
 }
 
-test "a backup never lowers the bound anywhere" (points: List<u8>, probe: u8) {
+test "a backup never lowers the lower bound anywhere" (points: List<u8>, probe: u8) {
   var lower = LowerBound(tiger(), effort)
   for point in points {
     before = lower.at(left_by(F64(probe) / 255.0))

@@ -12,7 +12,7 @@ test "an outcome that's listed twice gets both chances" {
   expect chances([('b', 0.25), ('a', 0.5), ('b', 0.25)]) == [(0, 0.5), (1, 0.5)]
 }
 
-test "the order of the list never changes a number" (seed: u32) {
+test "the order in which odds are listed never changes a number" (seed: u32) {
   var rng = random.new(seed)
   weights = List.filled_by(rng.between(1, 12), _ => 1.0 - rng.float())
   var odds = weights.map(weight => (['a', 'b', 'c'][rng.below(3)], weight / weights.sum()))

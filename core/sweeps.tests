@@ -4,12 +4,12 @@ fn bracket_after(max_sweeps: SweepLimit, tolerance: F64) -> Bracket {
   bracket(2, 0.5, Effort { tolerance, max_sweeps }, v => [1.0 + 0.5 * v[0], 0.25 * (v[0] + v[1])])
 }
 
-test "the bracket is right however early it ends" {
+test "the bracket is right however early the sweeps end" {
   found = bracket_after(each(1..12), 0.0)
   expect found.low[0] <= 2.0 <= found.high[0] and found.low[1] <= 2.0 / 3.0 <= found.high[1]
 }
 
-test "it ends once it's within the tolerance" {
+test "the sweeps end once the bracket is within the tolerance" {
   found = bracket_after(Int.max_value(), 0.001)
   expect 0.0001 < found.high[1] - found.low[1] <= 0.001
 }

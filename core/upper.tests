@@ -5,7 +5,7 @@ const effort = Effort { tolerance: 1e-9, max_sweeps: 1000 }
 // Someone who's told each state a step late can listen and open the safe door in turn.
 const informed_listening = (-1.0 + 0.95 * 10.0) / (1.0 - 0.95 * 0.95)
 
-test "at first, the bound is what someone earns who's told each state a step late" {
+test "the first upper bound is what someone earns who's told each state a step late" {
   upper = UpperBound(tiger(), effort)
   expect upper.at(left_by(0.5)).is_near(informed_listening, 1e-8)
   expect upper.at(left_by(1.0)).is_near(10.0 + 0.95 * informed_listening, 1e-8)
@@ -41,7 +41,7 @@ test "a point is dropped only when it's no longer the best anywhere" {
 }
 
 // Rounding is allowed for, since a dip is worked out again when a corner moves.
-test "a backup never raises the bound anywhere" (points: List<u8>, probe: u8) {
+test "a backup never raises the upper bound anywhere" (points: List<u8>, probe: u8) {
   var upper = UpperBound(tiger(), effort)
   for point in points {
     belief = left_by(F64(point) / 255.0)

@@ -1,6 +1,6 @@
 import system { FakeLog, FakeStdout }
 
-test "the plan runs, inspects when in doubt, and repairs when sure" {
+test "the demo's plan runs, inspects when in doubt, and repairs when sure" {
   var stdout = FakeStdout.new()
   code = with Console = edit stdout, Log = FakeLog.new() { main() }
   expect code == 0
@@ -30,7 +30,7 @@ test "a worn machine that can't be repaired is inspected" {
   expect reported == ["run 72.236 to 72.247", "inspect 76.236 to 76.247"]
 }
 
-test "small calls add up at a discount of 0.999, and it inspects when in doubt" {
+test "small calls add up at a discount of 0.999, and the plan inspects when in doubt" {
   var solution = pomdp.solve(upkeep(discount: 0.999), max_backups: 50, target_gap: 100.0)
   for _ in 1..10_000 {
     if solution.stop_reason != :out_of_budget { break }

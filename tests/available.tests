@@ -14,7 +14,7 @@ fn rounded<Action: Owned + Shown>(reported: [ActionBounds<Action>]) -> List<Text
   reported.map(bounds => "{bounds.action} {bounds.lower.to_fixed(3)} to {bounds.upper.to_fixed(3)}")
 }
 
-test "when it can't listen, it opens the safer door" {
+test "when listening isn't available, the policy opens the safer door" {
   policy = solved()
   expect policy.action_among(tiger.left_by(0.7), doors) == :open_right
   expect policy.action_among(tiger.left_by(0.3), doors) == :open_left
@@ -22,7 +22,7 @@ test "when it can't listen, it opens the safer door" {
     == ["open_left -48.598 to -48.597", "open_right -4.598 to -4.597"]
 }
 
-test "a list is for one decision" {
+test "a list of actions is for one decision" {
   (policy, belief) = (solved(), tiger.left_by(0.97))
   expect policy.action_among(belief, [:listen, :open_left]) == :listen
   expect rounded(policy.action_bounds_among(belief, [:listen, :open_left]))
@@ -52,7 +52,7 @@ test "listing every action is the same as giving no list" {
   }
 }
 
-test "an empty list is refused" {
+test "an empty list of actions is refused" {
   policy = solved()
   expect policy.action_among(tiger.even, []) fails :none_available
   expect policy.action_bounds_among(tiger.even, []) fails :none_available
@@ -163,7 +163,10 @@ fn random_list(edit rng: Rng, actions: Size) -> List<Int> {
   List.filled_by(rng.between(1, 6), _ => rng.below(actions))
 }
 
-test "a list picks from the full report" (seed: u32, budget: Budget) {
+test "the choice and the bounds for a list agree with the report on every action" (
+  seed: u32,
+  budget: Budget,
+) {
   var rng = random.new(seed)
   drawn = plain.random_problem(edit rng, rng.between(1, 5), 0.95 * rng.float())
   problem = with_more_actions(drawn, edit rng)

@@ -117,7 +117,10 @@ test "after going on and loading, the best value and each action's are between t
 }
 
 // `resume` and `action_bounds` panic if the bounds cross by more than rounding can explain.
-test "no scale of reward or discount makes a chain panic or overflow" (seed: u32, calls: Calls) {
+test "no scale of reward or discount causes a panic or an overflow in going on or loading" (
+  seed: u32,
+  calls: Calls,
+) {
   var rng = random.new(seed)
   problem = plain.extreme_problem(edit rng)
   solution = pomdp.solve(problem.model(), rng.below(20), 0.0, [1, 5, 1000][rng.below(3)])

@@ -39,7 +39,7 @@ test "a damaged policy is refused" {
   for_each_damage(saved_policy(), damaged => { expect Policy.load(damaged, model) fails :damaged })
 }
 
-test "bytes of the other kind are damaged" {
+test "a belief's bytes are refused as a damaged policy, and a policy's as a damaged belief" {
   expect Policy.load(saved_belief(), tiger.model()) fails :damaged
 
   var updater = Updater(tiger.model())

@@ -39,7 +39,7 @@ test "each step keeps the policy's promise" (
   }
 }
 
-test "so it does where the search goes in circles" (seed: u32) {
+test "each step keeps the policy's promise where the search goes in circles" (seed: u32) {
   var rng = random.new(seed)
   problem = plain.circling_problem(edit rng, rng.between(2, 6), 0.999)
   policy = pomdp.solve(problem.model(), max_backups: 300, max_sweeps: 1).policy
@@ -63,7 +63,7 @@ test "after going on and loading, following the policy earns the lower bound" (
   expect earned.high >= chain.solution.lower - tolerance
 }
 
-test "each step still keeps the policy's promise" (seed: u32, calls: Calls) {
+test "after going on and loading, each step keeps the policy's promise" (seed: u32, calls: Calls) {
   var rng = random.new(seed)
   var chain = Chain(edit rng, max_discount: 0.99)
   for call in calls { chain = chain.after(call, edit rng) }

@@ -9,14 +9,14 @@ import ./helpers/plain { Problem }
 import ./helpers/tiger
 import ./helpers/two_states
 
-test "a budget of 0 only reports" {
+test "going on with a budget of 0 only reports" {
   solved = pomdp.solve(tiger.model(), max_backups: 100)
   again = pomdp.resume(solved.policy, max_backups: 0)
   expect (again.lower, again.upper, again.gap) == (solved.lower, solved.upper, solved.gap)
   expect again.backups == 0 and again.stop_reason == :out_of_budget
 }
 
-test "a larger budget reaches the target, and leaves the given policy as it was" {
+test "going on reaches the target, and leaves the given policy as it was" {
   policy = pomdp.solve(tiger.model(), max_backups: 100).policy
   before = policy.action_bounds(tiger.even)
   solution = pomdp.resume(policy, max_backups: 10_000)
@@ -25,7 +25,7 @@ test "a larger budget reaches the target, and leaves the given policy as it was"
   expect policy.action_bounds(tiger.even) == before
 }
 
-test "the gap is closed at another belief, and the next call is back at the start" {
+test "going on closes the gap at another belief, and the next call is back at the start" {
   solved = pomdp.solve(tiger.model(), max_backups: 10_000)
   listen = solved.policy.action_bounds(tiger.left_by(0.7))[0]
   expect (listen.upper - listen.lower).is_near(7.6, 0.05)
@@ -39,7 +39,7 @@ test "the gap is closed at another belief, and the next call is back at the star
   expect back.lower.is_near(19.37137, 0.0011) and back.updater.belief() == tiger.even
 }
 
-test "the gap is closed where a state is too unlikely for a float" {
+test "going on closes the gap where a state is too unlikely for a float" {
   policy = pomdp.solve(tiger.model(), max_backups: 100).policy
   belief = [(tiger.Side.left, 1.0), (:right, each(5e-324, 1e-310, 1e-20))]
   solution = pomdp.resume(policy, 10_000, belief: belief)
@@ -47,13 +47,13 @@ test "the gap is closed where a state is too unlikely for a float" {
   expect solution.lower.is_near(28.40280, 0.0011) and solution.upper.is_near(28.40280, 0.0011)
 }
 
-test "a wider target stops sooner" {
+test "going on stops sooner with a wider target" {
   policy = pomdp.solve(tiger.model(), max_backups: 100).policy
   solution = pomdp.resume(policy, 10_000, target_gap: 1.0)
   expect solution.stop_reason == :reached_target and 0.5 < solution.gap <= 1.0
 }
 
-test "a bad belief is refused, whatever the budget" {
+test "going on refuses a bad belief, whatever the budget" {
   policy = pomdp.solve(tiger.model(), max_backups: 100).policy
   budget = each(0, 10_000)
   expect pomdp.resume(policy, budget, belief: [(:left, 0.7), (:right, 0.7)]) fails :bad_total(_)

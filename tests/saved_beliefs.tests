@@ -20,14 +20,14 @@ fn certain_of_left() -> List<u8> {
   updater.save_belief()
 }
 
-test "a state that was ruled out still is" {
+test "a state that was ruled out is still ruled out in the restored belief" {
   var updater = Updater(Tiger { accuracy: 1.0 }.model())
   updater.restore_belief(certain_of_left())
   expect updater.update(:listen, :right) fails :impossible_observation
   expect updater.belief() == [(:left, 1.0)]
 }
 
-test "the model's odds may have changed" {
+test "a belief is restored into a model whose odds have changed" {
   var updater = Updater(tiger.model())
   updater.restore_belief(certain_of_left())
   expect updater.probability(:left) == 1.0 and updater.probability(:right) == 0.0
@@ -49,13 +49,13 @@ fn idle(states: [Text]) -> Updater<Text, Char, Char> {
   )
 }
 
-test "the states only have to print the same" {
+test "a belief is restored into any model whose states print the same" {
   var updater = idle(["left", "right"])
   updater.restore_belief(certain_of_left())
   expect updater.belief() == [("left", 1.0)]
 }
 
-test "other states are refused, and the belief is unchanged" {
+test "a belief that was saved with other states is refused, and the updater's is unchanged" {
   names = each("left right middle", "left", "right left", "left Right", "lef tright", "leftright")
   var updater = idle(names.words().map(name => "{name}"))
   before = updater.belief()

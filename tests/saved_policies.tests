@@ -47,7 +47,7 @@ fn verdict(changed: Tiger, saved_with: Tiger = Tiger {}) -> Text {
   "loads"
 }
 
-test "a changed tiger is refused" {
+test "a policy doesn't load with a changed tiger" {
   expect verdict(Tiger { listening_cost: 1.0000001 }) == "rewards"
   expect verdict(Tiger { listening_cost: 1.0000001, discount: 0.96 }) == "discount"
   expect verdict(Tiger { states: [:right, :left] }) == "states"
@@ -55,7 +55,7 @@ test "a changed tiger is refused" {
 }
 
 // Each change is added to those before it.
-test "the refusal names the first part that differs" {
+test "a refusal to load names the first part of the model that differs" {
   var changed = Tiger {}
   expect verdict(changed) == "loads"
   changed.listening_cost = 2.0
@@ -76,7 +76,7 @@ test "the refusal names the first part that differs" {
 
 fn next_up(positive: F64) -> F64 { F64.from_bits(positive.bits() + 1) }
 
-test "the smallest change in a number is a difference" {
+test "the smallest change in a model's number keeps a policy from loading" {
   expect verdict(Tiger { listening_cost: next_up(1.0) }) == "rewards"
   expect verdict(Tiger { accuracy: next_up(0.85) }) == "observation_odds"
   expect verdict(Tiger { discount: next_up(0.95) }) == "discount"
@@ -87,7 +87,7 @@ test "the smallest change in a number is a difference" {
   }
 }
 
-test "zeros make no difference, and nor do their signs" {
+test "a policy loads whatever odds of 0 are listed, and whatever sign a 0 has" {
   to_left = Tiger { after_opening: [(:left, 1.0)], listening_cost: 0.0, discount: 0.0 }
   padded = Tiger {
     after_opening: [(:right, 0.0), (:left, 1.0)],
@@ -105,14 +105,14 @@ test "a policy loads with another start and reordered odds, and goes on from tha
   expect solution.lower.is_near(28.40280, 0.0011) and solution.upper.is_near(28.40280, 0.0011)
 }
 
-test "a refusal says why" {
+test "a refusal to load says why" {
   expect "{pomdp.LoadError.damaged}" == "the saved bytes are damaged"
   expect "{pomdp.LoadError.differs(:states)}"
     == "these bytes were saved with another model: the states differ"
 }
 
 // Adding 0.1, 0.2 and 0.3 in that order gives more than adding them in reverse.
-test "the order makes no difference where a state is listed three times" {
+test "a policy loads with reordered odds in which a state is listed three times" {
   listed: List<(Side, F64)> = [(:left, 0.1), (:left, 0.2), (:left, 0.3), (:right, 0.4)]
   expect verdict(Tiger { after_opening: listed.reversed() }, Tiger { after_opening: listed })
     == "loads"

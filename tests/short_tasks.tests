@@ -10,7 +10,7 @@ test "the tiger, played once, reaches its target at a discount near 1" {
   expect solution.lower <= best + 0.000005 and solution.upper >= best - 0.000005
 }
 
-test "with noisier hints, it's still listening after three of them" {
+test "the tiger, played once with noisier hints, still listens after three of them" {
   solution = pomdp.solve(tiger.played_once(0.999999, accuracy: 0.7), max_backups: 10_000)
   expect solution.stop_reason == :reached_target
   expect solution.lower <= -2.937145 and solution.upper >= -2.937155
@@ -82,13 +82,15 @@ fn expect_solved(game: Game, best: F64) {
 }
 
 // A hint still costs 1 on average.
-test "it's as quick if listening mostly gives no hint" {
+test "a short game is solved quickly if listening mostly gives no hint" {
   expect_solved(Game { silence: 0.75, listening_cost: 0.25 }, best: 5.15992)
 }
 
-test "it's as quick if waiting is free" { expect_solved(Game { step_cost: 0.0 }, best: 5.15992) }
+test "a short game is solved quickly if waiting is free" {
+  expect_solved(Game { step_cost: 0.0 }, best: 5.15992)
+}
 
-test "it's as quick if no one action, repeated, would end the game" {
+test "a short game is solved quickly if no one action, repeated, would end it" {
   expect_solved(Game { rooms: 3 }, best: 3.15992)
 }
 

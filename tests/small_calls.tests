@@ -34,7 +34,7 @@ test "the tiger reaches its target in small calls, with or without restarts" {
   expect restarted.policy.save() == solution.policy.save()
 }
 
-test "so it does at a discount of 0.99" {
+test "the tiger reaches its target in small calls at a discount of 0.99" {
   solution = in_small_calls(Tiger { discount: 0.99 }.model(), budget: 50, limit: 50_000)
   expect solution.stop_reason == :reached_target
   expect solution.lower <= 106.0965 and solution.upper >= 106.0955

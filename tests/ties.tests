@@ -67,7 +67,10 @@ test "an action never loses to an equally good one that's declared later" (
   }
 }
 
-test "nor does it when a better action isn't available" (seed: u32, budget: Budget) {
+test "an action never loses to an equally good later one when a better one isn't available" (
+  seed: u32,
+  budget: Budget,
+) {
   var rng = random.new(seed)
   problem = plain.random_problem(edit rng, rng.between(1, 8), 0.99 * rng.float())
   policy = pomdp.solve(with_twins(problem, edit rng).model(), budget, target_gap: 0.0).policy
