@@ -15,7 +15,6 @@
 ## Other rules
 - An action's lower bound looks one step ahead. It's the action's expected reward now, plus the discounted lower bound at each belief that it may lead to. So every action has one at every belief.
 - Only a tie with the highest lower bound is reported as equal. If rounding puts an action's upper bound below its lower bound, those two are reported as equal too.
-- A discount is at least 0 and below 1. A reward is earned when the action is taken, so the first one isn't discounted.
 - A reward is refused if earning it forever would come to more than 1e300 either way.
 - A state may print like an action or an observation, and an action like an observation.
 - Accepted odds are scaled to a total of 1. A total that misses the limit of 0.00001 by less than 1e-15 may be accepted, since floats can't tell it from the limit. An item that's listed more than once gets the exact sum of its chances, whatever their order.
